@@ -1,0 +1,20 @@
+# Notes
+
+## Open questions about the spec
+- **Can a municipality be founded after the register begins?** Its land then comes from no
+  municipality, so nothing on an earlier date covers it. Such a founding is accepted. That land
+  counts as part of its bracket from the first date on, and the bracket is marked, because its two
+  lists of municipalities don't cover the same land.
+- **Does land that goes back where it came from part a bracket again?** No. The register has no
+  maps, so a merger that's undone, or a field that's returned, may leave a different border.
+
+## Rules that must always hold
+1. No event involves a municipality before its founding or after its end. Such an event is refused.
+2. A municipality's line is drawn from its founding to its end, and nowhere else.
+3. Every municipality on either date is in exactly one bracket.
+4. No land crosses a bracket's edge between the two dates.
+5. No bracket could be split in two without breaking rule 4.
+6. Partners lie side by side before they join, and unrelated histories are drawn apart.
+7. A bracket in the picture encloses its own municipalities and no others.
+
+## Other rules
