@@ -18,3 +18,5 @@
 7. A bracket in the picture encloses its own municipalities and no others.
 
 ## Other rules
+- Names match whatever their case and spacing, and however an accent was typed. Accents count.
+- A name can't contain `+`, `:` or `->`.

@@ -1,0 +1,113 @@
+// Reads a register: the office's list of dated changes, one on each line. This module only knows
+// how a line is written. Whether a change could have happened is decided in history.stet.
+import time { Date }
+import unicode
+
+pub table Kind | verb: Str  | form: Str {
+  founding     | "found"    | "found A + B"
+  merger       | "merge"    | "merge A + B -> C"
+  division     | "divide"   | "divide A -> B + C"
+  renaming     | "rename"   | "rename A -> B"
+  transfer     | "transfer" | "transfer A -> B"
+}
+
+// One change, as it was written. `from` has the names before the arrow, and `to` those after it.
+pub data Entry {
+  line: Int,
+  date: Date,
+  kind: Kind,
+  from: List<Text>,
+  to: List<Text>,
+  note: Text = "",
+} where has_right_counts(kind, from.size, to.size)
+
+pub data Register { title: Text?, entries: List<Entry> }
+
+pub type Mistake =
+  | bad_date(Text)
+  | unknown_verb(Text)
+  | bad_form(Kind)
+  | named_twice(Text)
+  | control_character
+  | second_title
+
+pub data BadLine { line: Int, mistake: Mistake }
+
+pub fn Mistake.message(self) -> Text {
+  match self {
+    :bad_date(word) => "expected a date such as 1850-12-31, but found \"{word}\""
+    :unknown_verb(word) => "expected found, merge, divide, rename or transfer, but found \"{word}\""
+    :bad_form(kind) => "expected the form \"{kind.form}\""
+    :named_twice(name) => "{name} is named twice"
+    :control_character => "the line has a control character"
+    :second_title => "the register already has a title"
+  }
+}
+
+table has_right_counts(kind: Kind, from: Int, to: Int) -> Bool {
+  :founding              | 0   | 1.. => true
+  :merger                | 2.. | 1   => true
+  :division              | 1   | 2.. => true
+  :renaming or :transfer | 1   | 1   => true
+  _                      | _   | _   => false
+}
+
+// Two spellings name the same municipality if they have the same key.
+pub fn name_key(name: Str) -> Text { unicode.name_key(single_spaced(name)) }
+
+fn single_spaced(text: Str) -> Text { unicode.words(text).join(" ") }
+
+pub fn parse(text: Str) -> Register {
+  var register = Register { title: none, entries: [] }
+  for index, written in text.trim_prefix("\u{feff}").lines() {
+    line = index + 1
+    content = single_spaced(written)
+    if content.is_empty() or content.starts_with("#") { continue }
+    if content.chars.any(c => unicode.category(c) is :control) {
+      fail BadLine { line, mistake: :control_character }
+    }
+
+    if content.strip_prefix("title:") is some(title) {
+      if register.title is not none { fail BadLine { line, mistake: :second_title } }
+      register.title = title.trim()
+    } else {
+      register.entries.push(parse_entry(line, content) catch mistake {
+        fail BadLine { line, mistake }
+      })
+    }
+  }
+
+  register
+}
+
+// Reads a line such as "1893-01-01 merge A + B -> C: a note".
+fn parse_entry(line: Int, content: Str) -> Entry {
+  (change, note) = content.cut(':')
+  (day, after_day) = change.cut(' ')
+  date = Date.parse(day) else fail Mistake.bad_date(day)
+  (verb, names) = (after_day else "").cut(' ')
+  kind =
+    Kind.all.first_where(each_kind => each_kind.verb == verb) else fail Mistake.unknown_verb(verb)
+
+  (from, to) = match (names else "").cut_text("->") {
+    (left, some(right)) => (parse_names(kind, left), parse_names(kind, right))
+    (founded, none) => (List<Text>(), parse_names(kind, founded))
+  }
+
+  if not has_right_counts(kind, from.size, to.size) { fail Mistake.bad_form(kind) }
+  if kind is :transfer and name_key(from[0]) == name_key(to[0]) { fail Mistake.named_twice(to[0]) }
+  if kind is :renaming and from == to { fail Mistake.named_twice(to[0]) }
+  Entry { line, date, kind, from, to, note: (note else "").trim() }
+}
+
+fn parse_names(kind: Kind, list: Str) -> List<Text> {
+  var names = List<Text>(), keys = Set<Text>()
+  for part in list.split('+') {
+    name = part.trim()
+    if name.is_empty() or name.contains("->") { fail Mistake.bad_form(kind) }
+    if not keys.add(name_key(name)) { fail Mistake.named_twice(name) }
+    names.push(name)
+  }
+
+  names
+}

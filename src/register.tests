@@ -1,0 +1,68 @@
+fn mistake_in(text: Str) -> Text {
+  _ = parse(text) catch bad { return "{bad.line}: {bad.mistake.message()}" }
+  "accepted"
+}
+
+test "reads a title, each kind of change and a note" {
+  register = parse("""
+    title: Canton of Au
+    # A comment: it's skipped, as is a blank line.
+
+    1850-01-01 found Au + Rüti bei Büren + Biel/Bienne
+    1900-01-01 merge Au+Biel/Bienne->Au-Biel : decree 12: page 3
+    1910-01-01 divide Au-Biel -> Au + Biel
+    1920-01-01 rename Au -> Au (SG)
+    1930-02-28 transfer Biel -> Au (SG)
+    """)
+  expect register.title == "Canton of Au"
+  expect register.entries.map(entry => entry.kind) == Kind.all
+  expect register.entries[0].to == ["Au", "Rüti bei Büren", "Biel/Bienne"]
+
+  merger = register.entries[1]
+  expect merger.line == 5 and "{merger.date}" == "1900-01-01"
+  expect merger.from == ["Au", "Biel/Bienne"] and merger.to == ["Au-Biel"]
+  expect merger.note == "decree 12: page 3"
+}
+
+test "a byte-order mark, CR LF, tabs and extra spaces make no difference" {
+  expect parse("\u{feff} 1850-01-01\tfound  La\u{a0} Tour \r\n")
+    == parse("1850-01-01 found La Tour")
+}
+
+test "names match whatever their case, and however an accent was typed" {
+  expect name_key("RU\u{308}TI  am See") == name_key("Rüti am See")
+  expect name_key("Ruti") != name_key("Rüti")
+}
+
+test "a line that can't be read is named" {
+  expect mistake_in("\n1900-02-29 found A")
+    == `2: expected a date such as 1850-12-31, but found "1900-02-29"`
+  expect mistake_in("1900-01-01 join A + B -> C")
+    == `1: expected found, merge, divide, rename or transfer, but found "join"`
+  expect mistake_in("1900-01-01 found A\u{1b}[2J") == "1: the line has a control character"
+  expect mistake_in("title: A\ntitle: B") == "2: the register already has a title"
+}
+
+test "each kind takes its own number of names" {
+  change = each(
+    "found",
+    "found A -> B",
+    "found A +",
+    "merge A -> B",
+    "merge A + B",
+    "merge A + B -> C + D",
+    "divide A -> B",
+    "divide A + B -> C + D",
+    "rename A",
+    "rename -> A",
+    "rename A -> B -> C",
+    "transfer A -> B + C",
+  )
+  expect parse("1900-01-01 {change}") fails BadLine { line: 1, mistake: :bad_form(_) }
+}
+
+test "a municipality can't be its own partner" {
+  change =
+    each("found a + A", "merge a + A -> B", "divide B -> a + A", "transfer a -> A", "rename A -> A")
+  expect mistake_in("1900-01-01 {change}") == "1: A is named twice"
+}
