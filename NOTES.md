@@ -20,3 +20,6 @@
 ## Other rules
 - Names match whatever their case and spacing, and however an accent was typed. Accents count.
 - A name can't contain `+`, `:` or `->`.
+- A merger or a division whose result has a party's name carries that party on. It doesn't found a
+  second municipality of that name.
+- Two municipalities can't have the same name at once. A name that's free again can be reused.

@@ -1,0 +1,203 @@
+// Replays a register's entries in order of date, and refuses any that couldn't have happened.
+import time { Date }
+import ./register { Entry, name_key }
+
+// A municipality's position in `History.municipalities`.
+pub type Id = Size
+
+pub data Name { since: Date, text: Text }
+
+// A municipality stays the same one when it's renamed, absorbs another or gives up land.
+pub data Municipality { founded: Date, ended: Date?, names: List<Name> }
+
+// An entry whose names have been looked up. Land passes from each of `from` to each of `to`, and a
+// municipality that carries on through a merger, a division or a renaming is in both.
+pub data Event { entry: Entry, from: List<Id>, to: List<Id> }
+
+pub type History {
+  pub readonly municipalities: List<Municipality> = [],
+  pub readonly events: List<Event> = [],
+  // The date of the last event.
+  pub readonly latest: Date,
+  // For each name's key, the last municipality that had it, which may have ended or been renamed.
+  bearers: Map<Text, Id> = Map(),
+}
+  // No event involves a municipality before its founding or after its end.
+  claim every event in @events {
+    are_within_span(@municipalities, event.from, event.entry.date)
+      and are_within_span(@municipalities, event.to, event.entry.date)
+  }
+  claim every event in @events { event.entry.date <= @latest }
+  claim every municipality in @municipalities { municipality.founded <= @latest }
+
+pub spec fn are_within_span(municipalities: [Municipality], ids: [Id], date: Date) -> Bool {
+  every id in ids {
+    id < municipalities.size
+      and municipalities[id].founded <= date
+      and (if municipalities[id].ended is some(ended) { date <= ended })
+  }
+}
+
+pub type Reason = unknown | not_yet(first_used: Entry) | ended(Date) | renamed(Text) | taken
+
+pub data Refusal { line: Int, name: Text, reason: Reason }
+
+pub fn Refusal.message(self) -> Text {
+  match @reason {
+    :unknown => "no municipality is called {@name}"
+    :not_yet(entry) => "there's no {@name} until {entry.date}, on line {entry.line}"
+    :ended(date) => "{@name} ended on {date}"
+    :renamed(name) => "{@name} was renamed, and is {name} by then"
+    :taken => "another municipality is already called {@name}"
+  }
+}
+
+// A change takes effect at the start of its day.
+pub fn Municipality.exists_on(self, date: Date) -> Bool {
+  @founded <= date and not (@ended is some(ended) and ended <= date)
+}
+
+// Before its founding, a municipality goes by its first name.
+pub fn Municipality.name_on(self, date: Date) -> Str {
+  @names[max(@names.partition_point(name => name.since <= date) - 1, 0)].text
+}
+
+fn Municipality.last_name(self) -> Str { @names[@names.size - 1].text }
+
+pub fn Event.date(self) -> Date { @entry.date }
+
+// The municipalities that end in this event.
+pub fn Event.ending(self) -> List<Id> {
+  if @entry.kind is :transfer { [] } else { @from.filter(id => not @to.has(id)) }
+}
+
+// Entries on the same day are replayed in the order in which they're written.
+pub fn replay(entries: [Entry]) -> History {
+  require not entries.is_empty()
+
+  in_order = entries.sorted_by(entry => entry.date)
+  var history = History { latest: in_order[0].date }
+  for at, entry in in_order {
+    history.apply(entry) catch refusal { fail with_hindsight(refusal, in_order[at + 1..]) }
+  }
+
+  history
+}
+
+// A name that's unknown may only be too early, which is more useful to say.
+fn with_hindsight(refusal: Refusal, later: [Entry]) -> Refusal {
+  if refusal.reason is not :unknown { return refusal }
+  key = name_key(refusal.name)
+  first_used = later.first_where(entry => gives_name(entry, key)) else return refusal
+  Refusal { ..refusal, reason: :not_yet(first_used) }
+}
+
+fn gives_name(entry: Entry, key: Str) -> Bool {
+  entry.kind is not :transfer
+    and entry.to.any(name => name_key(name) == key)
+    and not entry.from.any(name => name_key(name) == key)
+}
+
+// Returns the municipality that has this name now, or why there's none.
+fn History.look_up(self, name: Str) -> Lookup {
+  claim if result is :found(id) {
+    id < @municipalities.size and @municipalities[id].ended is none
+  }
+
+  key = name_key(name)
+  id = @bearers.get(key) else return :missing(:unknown)
+  municipality = @municipalities[id]
+  if municipality.ended is some(date) { return :missing(:ended(date)) }
+  current = municipality.last_name()
+  if name_key(current) == key { :found(id) } else { :missing(:renamed(current)) }
+}
+
+type Lookup = found(Id) | missing(Reason)
+
+fn History.find_all(self, line: Int, names: [Text]) -> List<Id> {
+  claim if succeeds {
+    result.size == names.size and are_living(@municipalities, result)
+  }
+
+  var ids = List<Id>()
+  for name in names {
+    match @look_up(name) {
+      :found(id) => ids.push(id)
+      :missing(reason) => fail Refusal { line, name, reason }
+    }
+  }
+
+  ids
+}
+
+spec fn are_living(municipalities: [Municipality], ids: [Id]) -> Bool {
+  every id in ids {
+    id < municipalities.size and municipalities[id].ended is none
+  }
+}
+
+fn History.apply(edit self, entry: Entry) {
+  require @latest <= entry.date
+
+  from = @find_all(entry.line, entry.from)
+  @latest = entry.date
+  to = match entry.kind {
+    :transfer => @find_all(entry.line, entry.to)
+    :renaming => @rename(entry, from[0])
+    :founding | :merger | :division => @successors(entry, from)
+  }
+
+  @record(Event { entry, from, to })
+}
+
+// Returns which of `parties` has this name, if any. Nobody else may have it.
+fn History.party_called(self, line: Int, name: Str, parties: [Id]) -> Id? {
+  claim if succeeds and result is some(id) { parties.has(id) }
+
+  :found(id) = @look_up(name) else return none
+  if not parties.has(id) { fail Refusal { line, name, reason: :taken } }
+  id
+}
+
+fn History.rename(edit self, entry: Entry, id: Id) -> List<Id> {
+  name = entry.to[0]
+  _ = @party_called(entry.line, name, [id])
+  @municipalities[id].names.push(Name { since: entry.date, text: name })
+  @bearers[name_key(name)] = id
+  [id]
+}
+
+// A party that's named after the arrow too carries on, and any other name there is founded.
+fn History.successors(edit self, entry: Entry, parties: [Id]) -> List<Id> {
+  proved require are_living(@municipalities, parties)
+  claim @latest == old @latest
+  claim are_living(@municipalities, parties)
+  claim if succeeds { are_living(@municipalities, result) }
+
+  var ids = List<Id>()
+  for name in entry.to {
+    invariant are_living(@municipalities, parties) and are_living(@municipalities, ids)
+
+    ids.push(@party_called(entry.line, name, parties) else @found(name))
+  }
+
+  ids
+}
+
+fn History.found(edit self, name: Str) -> Id {
+  id = @municipalities.size
+  names: List<Name> = [Name { since: @latest, text: name }]
+  @municipalities.push(Municipality { founded: @latest, ended: none, names })
+  @bearers[name_key(name)] = id
+  id
+}
+
+fn History.record(edit self, take event: Event) {
+  // Even on the day of its end, a municipality that has ended takes part in nothing more.
+  proved require are_living(@municipalities, event.from) and are_living(@municipalities, event.to)
+  proved require event.entry.date == @latest
+
+  ending = event.ending()
+  @events.push(event)
+  for id in ending { @municipalities[id].ended = @latest }
+}
