@@ -1,5 +1,6 @@
 // Replays a register's entries in order of date, and refuses any that couldn't have happened.
 import time { Date }
+import unicode
 import ./register { Entry, name_key }
 
 // A municipality's position in `History.municipalities`.
@@ -69,6 +70,18 @@ pub fn Event.date(self) -> Date { @entry.date }
 // The municipalities that end in this event.
 pub fn Event.ending(self) -> List<Id> {
   if @entry.kind is :transfer { [] } else { @from.filter(id => not @to.has(id)) }
+}
+
+// The names, in order, of those of `ids` that exist on this date.
+pub fn History.names_on(self, ids: [Id], date: Date) -> List<Text> {
+  var names = List<Text>()
+  for id in ids {
+    municipality = @municipalities[id]
+    if municipality.exists_on(date) { names.push(municipality.name_on(date)) }
+  }
+
+  names.sort_by(name => unicode.nfd(name_key(name)))
+  names
 }
 
 // Entries on the same day are replayed in the order in which they're written.
