@@ -23,3 +23,5 @@
 - A merger or a division whose result has a party's name carries that party on. It doesn't found a
   second municipality of that name.
 - Two municipalities can't have the same name at once. A name that's free again can be reused.
+- The whole register has to be valid, even the part after the later date.
+- A date before the register's first is refused, as is an output that would overwrite the register.

@@ -61,3 +61,12 @@ pub fn find(history: History, period: Period) -> Groups {
 fn label_if(is_wanted: Bool, label: Size) -> Size? {
   if is_wanted { label } else { none }
 }
+
+// Those of a bracket's members that were founded between the dates on land that came from no
+// municipality. If there are any, its municipalities cover more land on the later date.
+pub fn newcomers(history: History, period: Period, members: [Id]) -> List<Id> {
+  members.filter(id => {
+    municipality = history.municipalities[id]
+    municipality.is_original and period.has(municipality.founded)
+  })
+}

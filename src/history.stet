@@ -9,7 +9,13 @@ pub type Id = Size
 pub data Name { since: Date, text: Text }
 
 // A municipality stays the same one when it's renamed, absorbs another or gives up land.
-pub data Municipality { founded: Date, ended: Date?, names: List<Name> }
+pub data Municipality {
+  founded: Date,
+  ended: Date?,
+  names: List<Name>,
+  // Whether it entered the register by `found`, and so with land that no other had.
+  is_original: Bool,
+}
 
 // An entry whose names have been looked up. Land passes from each of `from` to each of `to`, and a
 // municipality that carries on through a merger, a division or a renaming is in both.
@@ -71,6 +77,9 @@ pub fn Event.date(self) -> Date { @entry.date }
 pub fn Event.ending(self) -> List<Id> {
   if @entry.kind is :transfer { [] } else { @from.filter(id => not @to.has(id)) }
 }
+
+// The date of the first event.
+pub fn History.earliest(self) -> Date { @events[0].date() }
 
 // The names, in order, of those of `ids` that exist on this date.
 pub fn History.names_on(self, ids: [Id], date: Date) -> List<Text> {
@@ -191,16 +200,16 @@ fn History.successors(edit self, entry: Entry, parties: [Id]) -> List<Id> {
   for name in entry.to {
     invariant are_living(@municipalities, parties) and are_living(@municipalities, ids)
 
-    ids.push(@party_called(entry.line, name, parties) else @found(name))
+    ids.push(@party_called(entry.line, name, parties) else @found(name, entry.kind is :founding))
   }
 
   ids
 }
 
-fn History.found(edit self, name: Str) -> Id {
+fn History.found(edit self, name: Str, is_original: Bool) -> Id {
   id = @municipalities.size
   names: List<Name> = [Name { since: @latest, text: name }]
-  @municipalities.push(Municipality { founded: @latest, ended: none, names })
+  @municipalities.push(Municipality { founded: @latest, ended: none, names, is_original })
   @bearers[name_key(name)] = id
   id
 }

@@ -52,6 +52,13 @@ table has_right_counts(kind: Kind, from: Int, to: Int) -> Bool {
   _                      | _   | _   => false
 }
 
+// Writes the entry as a line of a register.
+pub fn Entry.written(self) -> Text {
+  givers = if @from.is_empty() { "" } else { "{@from.join(" + ")} -> " }
+  note = if @note.is_empty() { "" } else { ": {@note}" }
+  "{@date} {@kind.verb} {givers}{@to.join(" + ")}{note}"
+}
+
 // Two spellings name the same municipality if they have the same key.
 pub fn name_key(name: Str) -> Text { unicode.name_key(single_spaced(name)) }
 

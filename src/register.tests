@@ -66,3 +66,8 @@ test "a municipality can't be its own partner" {
     each("found a + A", "merge a + A -> B", "divide B -> a + A", "transfer a -> A", "rename A -> A")
   expect mistake_in("1900-01-01 {change}") == "1: A is named twice"
 }
+
+test "an entry is written as it's read" {
+  line = each("1850-01-01 found A + B", "1900-01-01 merge A + B -> C: decree 12")
+  expect parse(line).entries[0].written() == line
+}
