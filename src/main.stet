@@ -5,6 +5,7 @@ import system
 import time { Date }
 import ./brackets { Period }
 import ./history { History }
+import ./lineages { Lineage }
 import ./register
 import ./report
 
@@ -14,15 +15,19 @@ type Command =
   | compare(register: cli.FileOrDash, Options)
 
 data Options {
-  from: Date?,     // the earlier date, by default the register's first
-  to: Date?,       // the later date, by default the register's last
-  out: cli.File?,  // save to this file, and print nothing
+  from: Date?,       // the earlier date, by default the register's first
+  to: Date?,         // the later date, by default the register's last
+  only: List<Text>,  // show just the lineage that has had this name
+  out: cli.File?,    // save to this file, and print nothing
 }
 
 Command is cli.Cli
 
 Options is cli.Cli {
-  from as "--from YYYY-MM-DD", to as "--to YYYY-MM-DD", out as "-o --out FILE"
+  from as "--from YYYY-MM-DD",
+  to as "--to YYYY-MM-DD",
+  only as "--only NAME",
+  out as "-o --out FILE"
 }
 
 // The ways that a run can fail. Each one holds the message for the user.
@@ -52,6 +57,18 @@ fn choose_period(past: History, options: Options) -> Period {
   Period { earlier, later }
 }
 
+fn choose_lineages(past: History, names: [Text]) -> List<Lineage> {
+  var chosen = lineages.separate(past)
+  for name in names {
+    if not chosen.any(lineage => lineage.has_name(name)) {
+      fail Failure.bad_request("no municipality was ever called {name}")
+    }
+  }
+
+  chosen.retain(lineage => names.is_empty() or names.any(name => lineage.has_name(name)))
+  chosen
+}
+
 fn refuse_overwriting(file: cli.FileOrDash, out: cli.File?) {
   (some(input), some(output)) = (file.path(), out?.path()) else return
   is_same = io.is_same_file(input, output) catch e { fail Failure.bad_request("{e}") }
@@ -65,7 +82,8 @@ fn run(command: Command) {
   refuse_overwriting(file, options.out)
   past = replay(read_register(file).entries)
   period = choose_period(past, options)
-  output = report.text(past, period, brackets.find(past, period))
+  shown = choose_lineages(past, options.only)
+  output = report.text(past, shown, period, brackets.find(past, period))
   io.save_or_print(options.out?.path(), add => add(output)) catch e {
     fail Failure.write_failed("can't write the output: {e.text()}")
   }

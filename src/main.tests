@@ -39,6 +39,18 @@ test "compares the register's first and last dates unless it's given others" wit
   })
 }
 
+test "--only finds a lineage by any name that it has had, and keeps its numbers" with scenarios {
+  with_tool(() => {
+    expect run_command("compare valley --only egg")
+      == CommandResult { stdout: "Bracket 2\n  On 1850-01-01: Egg\n  On 1920-01-01: Egg\n" }
+    expect run_command("compare valley --only Wil --from 1920-01-01")
+      == CommandResult { stdout: "Bracket 2\n  On 1920-01-01: Aue\n  On 1920-01-01: Aue\n" }
+    expect run_command("compare valley --only Egg --only Au") == run_command("compare valley")
+    expect run_command("compare valley --only Egg --only Ulm")
+      == failure(2, "no municipality was ever called Ulm")
+  })
+}
+
 test "a bracket that gains land from no municipality says so" with scenarios {
   input = "1850-01-01 found A\n1860-01-01 found B\n1870-01-01 merge A + B -> A"
   with_tool(() => {

@@ -3,8 +3,9 @@ import time { Date }
 import ./brackets { Period }
 import ./groups { Groups }
 import ./history { History, Id }
+import ./lineages { Lineage }
 
-pub fn text(history: History, period: Period, found: Groups) -> Text {
+pub fn text(history: History, shown: [Lineage], period: Period, found: Groups) -> Text {
   var changes: List<Text> = List.filled(found.members.size, "")
   for event in history.events {
     if not period.has(event.date()) or event.entry.kind is :founding { continue }
@@ -12,8 +13,10 @@ pub fn text(history: History, period: Period, found: Groups) -> Text {
     changes[bracket].add("    {event.entry.written()}\n")
   }
 
+  shown_ids = Set.of(shown.flat_map(lineage => lineage.ids))
   var paragraphs = List<Text>()
   for bracket, members in found.members {
+    if not shown_ids.has(members[0]) { continue }
     var paragraph = "Bracket {bracket + 1}\n"
     paragraph.add(side(history, members, period.earlier))
     paragraph.add(changes[bracket])
