@@ -1,0 +1,88 @@
+import random
+import ./plots
+import ./samples { EventCount, Year }
+
+fn as_founded(plot: Plot) -> List<Line> { List.filled_by(plot.folds.size, line => Line(line)) }
+
+fn shuffled(plot: Plot, seed: u32) -> List<Line> {
+  var ranking = as_founded(plot), rng = random.new(seed)
+  rng.shuffle(edit ranking)
+  ranking
+}
+
+// The order at the start, and after each stage that changes it.
+fn orders(text: Str, earlier: Int, later: Int) -> List<Text> {
+  plot = plots.of(text, earlier, later)[0]
+  story = tell(plot, as_founded(plot))
+  var order = copy story.start, all = List.filled(1, story.start)
+  for stage in story.stages {
+    splice(edit order, stage.at, stage.above.size, stage.below)
+    all.push(order)
+  }
+
+  all.dedup()
+  all.map(lines => lines.map(line => plot.lineage.municipalities[line].names[0].text).join(""))
+}
+
+test "partners lie together from the start" {
+  text = "1850-01-01 found A + B + C\n1860-01-01 merge A + C -> D\n1870-01-01 merge B + D -> E"
+  expect orders(text, 1850, 1870) == ["BAC", "BD", "E"]
+}
+
+test "lines cross after the later date to let a bracket stay whole" {
+  text = """
+    1850-01-01 found A + B + C
+    1860-01-01 transfer A -> C
+    1870-01-01 merge A + B + C -> D
+    """
+  expect orders(text, 1850, 1860) == ["ACB", "ABC", "D"]
+  expect orders(text, 1860, 1870) == ["ABC", "D"]
+}
+
+fn expect_brackets_whole(plot: Plot, order: [Line]) {
+  var runs = order.map(line => plot.folds[line])
+  runs.dedup()
+  runs.retain(fold => fold is not :outside)
+  expect Set.of(runs).size == runs.size
+}
+
+test "whatever the ranking, partners are side by side and brackets are whole" (
+  seed: u32,
+  count: EventCount,
+  a: Year,
+  b: Year,
+) {
+  for plot in plots.of(samples.text(samples.changes(seed, count)), a, b) {
+    story = tell(plot, shuffled(plot, seed))
+    lines = plot.lineage.municipalities
+    expect story.start.sorted() == as_founded(plot).filter(line => lines[line].is_original)
+    expect story.stages.filter(stage => not stage.is_crossing).map(stage => stage.turn)
+      == plot.turns
+
+    var order = copy story.start, is_in_period = false
+    for stage in story.stages {
+      end = stage.at + stage.above.size
+      expect order[stage.at..end] == stage.above
+      order = order[..stage.at] + stage.below + order[end..]
+
+      if stage.is_crossing {
+        expect stage.above.sorted() == stage.below.sorted()
+      } else if stage.turn is :event(at) {
+        event = plot.lineage.events[at]
+        expect event.entry.kind is :transfer
+          or (stage.above.sorted(), stage.below.sorted())
+            == (event.from.sorted(), event.to.sorted())
+      } else {
+        is_in_period = stage.turn is :earlier_date
+      }
+
+      if is_in_period { expect_brackets_whole(plot, order) }
+    }
+  }
+}
+
+test "mergers alone never cross" (seed: u32, count: EventCount, a: Year, b: Year) {
+  for plot in plots.of(samples.text(samples.changes(seed, count, ["merge", "rename"])), a, b) {
+    expect not tell(plot, shuffled(plot, seed)).stages.any(stage => stage.is_crossing)
+  }
+}
