@@ -1,0 +1,213 @@
+// Turns a storyline's orders into distances from the left. A line runs straight down for as long as
+// it can, and each such stretch is a track.
+import graph
+import ./lineages { Line }
+import ./storyline { Fold, Plot, Stage, Storyline, splice }
+
+// The room between two brackets, and the number of times that tracks are nudged toward each other.
+pub const fence_width = 16
+const nudging_rounds = 60
+
+// A position in `Placement.tracks`.
+pub type TrackId = Size
+
+// A track is there from just after the stage `top` until the stage `bottom`. Without those, it
+// reaches the start or the end. One that has no line is a fence, which keeps two brackets apart.
+pub data Track {
+  line: Line?,
+  half_width: Int,
+  top: Size?,
+  bottom: Size? = none,
+  x: Int = 0,
+  is_in_period: Bool = false,
+}
+
+// In this stage, a line leaves one track for another.
+pub data Bend { stage: Size, from: TrackId, to: TrackId }
+
+pub data Placement { tracks: List<Track> = [], bends: List<Bend> = [], width: Int = 0 }
+
+// The state of a walk down the stages. Each pair in `neighbors` has to stay in that order.
+type Walk {
+  placement: Placement = Placement {},
+  order: List<TrackId> = [],
+  neighbors: List<(Int, Int)> = [],
+  is_in_period: Bool = false,
+  fences: Map<(Fold, Fold), TrackId> = Map(),
+}
+
+// Each line is given `half_widths[line]` of room on both sides, for its names.
+pub fn place(plot: Plot, story: Storyline, half_widths: [Int]) -> Placement {
+  var walk = Walk {}
+  for line in story.start {
+    walk.order.push(walk.add_track(line, half_widths[line], none))
+  }
+
+  walk.keep_apart(plot, 0, walk.order.size)
+
+  for number, stage in story.stages {
+    if stage.is_crossing or stage.turn is :event(_) {
+      walk.follow(number, stage, half_widths)
+      walk.keep_apart(plot, stage.at, stage.at + stage.below.size)
+    } else if stage.turn is :earlier_date {
+      walk.is_in_period = true
+      walk.keep_apart(plot, 0, walk.order.size)
+    } else {
+      walk.is_in_period = false
+    }
+  }
+
+  var placement = take walk.placement
+  placement.spread(walk.neighbors)
+  placement
+}
+
+fn Walk.add_track(edit self, line: Line?, half_width: Int, top: Size?) -> TrackId {
+  @placement.tracks.push(Track { line, half_width, top })
+  @placement.tracks.size - 1
+}
+
+fn Walk.follow(edit self, number: Size, stage: Stage, half_widths: [Int]) {
+  above = copy @order[stage.at..stage.at + stage.above.size]
+  track_of = Map.of_pairs(List.filled_by(above.size, at => (stage.above[at], above[at])))
+  straight = straight_lines(stage)
+
+  var below = List<TrackId>()
+  for line in stage.below {
+    if straight.has(line) {
+      below.push(track_of[line])
+    } else {
+      below.push(@add_track(line, half_widths[line], number))
+    }
+  }
+
+  for at, line in stage.above {
+    if not straight.has(line) { @placement.tracks[above[at]].bottom = number }
+  }
+
+  for at, to in below {
+    sources = if stage.is_crossing { List.filled(1, track_of[stage.below[at]]) } else { above }
+    for from in sources {
+      if from != to { @placement.bends.push(Bend { stage: number, from, to }) }
+    }
+  }
+
+  splice(edit @order, stage.at, above.size, below)
+}
+
+// The most lines that are in the same order above and below the stage, and so needn't bend.
+fn straight_lines(stage: Stage) -> Set<Line> {
+  was_at = Map.of_pairs(List.filled_by(stage.above.size, at => (stage.above[at], at)))
+
+  // `run_ends[n]` is the leftmost line above that ends a run of n + 1 lines in the same order.
+  var run_ends = List<Line>(), previous = Map<Line, Line>()
+  for line in stage.below.filter(line => was_at.has(line)) {
+    length = run_ends.partition_point(end => was_at[end] < was_at[line])
+    if length > 0 { previous[line] = run_ends[length - 1] }
+    if length == run_ends.size { run_ends.push(line) } else { run_ends[length] = line }
+  }
+
+  var straight = Set<Line>(), next: Line? = run_ends.last()
+  while next is some(line) {
+    _ = straight.add(line)
+    next = previous.get(line)
+  }
+
+  straight
+}
+
+// Records that the tracks in this stretch of the order have to keep clear of those beside them.
+fn Walk.keep_apart(edit self, plot: Plot, start: Size, end: Size) {
+  if @is_in_period {
+    for track in @order[start..end] { @placement.tracks[track].is_in_period = true }
+  }
+
+  for at in max(start, 1)..min(end + 1, @order.size) {
+    (left, right) = (@order[at - 1], @order[at])
+    if @is_in_period and @fence_between(plot, left, right) is some(fence) {
+      @neighbors.extend([(left, fence), (fence, right)])
+    } else {
+      @neighbors.push((left, right))
+    }
+  }
+}
+
+// One fence stands for the whole period, which is what makes a bracket a rectangle.
+fn Walk.fence_between(edit self, plot: Plot, left: TrackId, right: TrackId) -> TrackId? {
+  sides =
+    (plot.folds[try @placement.tracks[left].line], plot.folds[try @placement.tracks[right].line])
+  if sides.0 == sides.1 { return none }
+  if not @fences.has(sides) {
+    fence = @add_track(none, fence_width / 2, none)
+    @fences[sides] = fence
+  }
+
+  @fences[sides]
+}
+
+// Gives every track its x, in as little width as the neighbors allow.
+fn Placement.spread(edit self, neighbors: [(Int, Int)]) {
+  to_right = graph.Graph.from_edges(@tracks.size, neighbors) else panic("neighbors are tracks")
+  to_left = to_right.reversed()
+  left_first = to_left.reverse_toposort() catch _ { panic("two tracks never change places") }
+
+  // Halfway between the leftmost placement and the rightmost is one too, and a balanced start.
+  for id in left_first { @tracks[id].x = @leftmost(to_left, id) }
+  @width = @tracks.map(track => track.x + track.half_width).max() else panic("a lineage has a line")
+  packed_left = @tracks.map(track => track.x)
+  for id in reverse left_first { @tracks[id].x = @rightmost(to_right, id) }
+  for id, x in packed_left { @tracks[id].x = (@tracks[id].x + x) / 2 }
+
+  // A track is drawn toward those that flow into it, or if none do, toward those it flows into.
+  var pulls = List.filled(@tracks.size, List<TrackId>())
+  for bend in @bends {
+    pulls[bend.to].push(bend.from)
+    if @tracks[bend.from].top is none { pulls[bend.from].push(bend.to) }
+  }
+
+  for _ in 0..nudging_rounds {
+    for id, others in pulls {
+      if others.is_empty() { continue }
+      wanted = others.sum(other => @tracks[other].x) / others.size
+      @tracks[id].x = wanted.clamp(@leftmost(to_left, id), @rightmost(to_right, id))
+    }
+  }
+}
+
+fn Placement.leftmost(self, to_left: graph.Graph, id: TrackId) -> Int {
+  var edge = 0
+  for other in to_left.successors(id) {
+    edge = max(edge, @tracks[other].x + @tracks[other].half_width)
+  }
+
+  edge + @tracks[id].half_width
+}
+
+fn Placement.rightmost(self, to_right: graph.Graph, id: TrackId) -> Int {
+  var edge = @width
+  for other in to_right.successors(id) {
+    edge = min(edge, @tracks[other].x - @tracks[other].half_width)
+  }
+
+  edge - @tracks[id].half_width
+}
+
+// The left and right edges of each bracket, by its number.
+pub fn Placement.bracket_edges(self, plot: Plot) -> Map<Size, (Int, Int)> {
+  var edges = Map<Size, (Int, Int)>()
+  for track in @tracks {
+    if not track.is_in_period { continue }
+    if track.line is some(line) and plot.folds[line] is :bracket(bracket) {
+      (left, right) = (track.x - track.half_width, track.x + track.half_width)
+      edit known = edges.get_or_insert(bracket, (left, right))
+      known = (min(known.0, left), max(known.1, right))
+    }
+  }
+
+  edges
+}
+
+// Whether the track is there just after this stage.
+pub fn Track.is_below(self, stage: Size) -> Bool {
+  not (@top is some(top) and stage < top) and not (@bottom is some(bottom) and bottom <= stage)
+}

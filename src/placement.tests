@@ -1,0 +1,65 @@
+import random
+import ./plots
+import ./samples { EventCount, Year }
+
+fn as_founded(plot: Plot) -> List<Line> { List.filled_by(plot.folds.size, line => Line(line)) }
+
+fn positions(text: Str) -> List<Int> {
+  plot = plots.of(text, 1850, 1880)[0]
+  half_widths = plot.folds.map(_ => 10)
+  place(plot, storyline.tell(plot, as_founded(plot)), half_widths).tracks.map(track => track.x)
+}
+
+test "a new municipality lies midway between its partners, and one that carries on runs straight" {
+  expect positions("1850-01-01 found A + B\n1860-01-01 merge A + B -> C") == [10, 30, 20]
+  expect positions("1850-01-01 found A + B\n1860-01-01 merge A + B -> B") == [10, 30]
+  expect positions("1850-01-01 found A\n1860-01-01 divide A -> B + C") == [20, 10, 30]
+}
+
+test "only the line that changes places bends" {
+  stage = Stage { turn: :later_date, is_crossing: true, above: [0, 1, 2, 3], below: [3, 0, 1, 2] }
+  expect straight_lines(stage).keys().sorted() == [0, 1, 2]
+}
+
+test "tracks keep the storyline's order with room for names, and brackets hold just their own" (
+  seed: u32,
+  count: EventCount,
+  a: Year,
+  b: Year,
+) {
+  var rng = random.new(seed)
+  for plot in plots.of(samples.text(samples.changes(seed, count)), a, b) {
+    var ranking = as_founded(plot)
+    rng.shuffle(edit ranking)
+    story = storyline.tell(plot, ranking)
+    half_widths = plot.folds.map(_ => 10 + rng.below(50))
+    placement = place(plot, story, half_widths)
+    edges = placement.bracket_edges(plot)
+
+    var order = copy story.start, is_in_period = false
+    for number, stage in story.stages {
+      splice(edit order, stage.at, stage.above.size, stage.below)
+      if stage.turn is not :event(_) { is_in_period = stage.turn is :earlier_date }
+
+      tracks = placement.tracks
+        .filter(track => track.line is not none and track.is_below(number))
+        .sorted_by(track => track.x)
+      expect tracks.filter_map(track => track.line) == order
+
+      var taken = 0
+      for at, track in tracks {
+        expect track.x - half_widths[order[at]] >= taken
+        taken = track.x + half_widths[order[at]]
+        if not is_in_period { continue }
+        for bracket, (left, right) in edges {
+          expect (left < track.x < right) == (plot.folds[order[at]] == :bracket(bracket))
+        }
+      }
+
+      expect taken <= placement.width
+    }
+
+    apart = edges.values().sorted()
+    for at in 1..apart.size { expect apart[at].0 - apart[at - 1].1 >= fence_width }
+  }
+}
