@@ -1,7 +1,7 @@
 // Finds the smallest groups of municipalities that cover the same land on two dates.
 import time { Date }
 import ./groups { Groups, keeps_land }
-import ./history { History, Id, Municipality }
+import ./history { History, Municipality }
 
 pub data Period { earlier: Date, later: Date } where earlier <= later
 
@@ -62,11 +62,8 @@ fn label_if(is_wanted: Bool, label: Size) -> Size? {
   if is_wanted { label } else { none }
 }
 
-// Those of a bracket's members that were founded between the dates on land that came from no
-// municipality. If there are any, its municipalities cover more land on the later date.
-pub fn newcomers(history: History, period: Period, members: [Id]) -> List<Id> {
-  members.filter(id => {
-    municipality = history.municipalities[id]
-    municipality.is_original and period.has(municipality.founded)
-  })
+// Whether it was founded between the dates on land that came from no municipality. If so, its
+// bracket's municipalities cover more land on the later date.
+pub fn Period.is_newcomer(self, municipality: Municipality) -> Bool {
+  municipality.is_original and @has(municipality.founded)
 }

@@ -21,7 +21,7 @@ pub fn text(history: History, shown: [Lineage], period: Period, found: Groups) -
     paragraph.add(side(history, members, period.earlier))
     paragraph.add(changes[bracket])
     paragraph.add(side(history, members, period.later))
-    for id in brackets.newcomers(history, period, members) {
+    for id in members.filter(id => period.is_newcomer(history.municipalities[id])) {
       paragraph.add("  Not the same land: {newcomer_remark(history, id)}\n")
     }
 

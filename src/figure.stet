@@ -1,0 +1,203 @@
+// Draws one lineage, as shapes whose meaning tests can still see. svg.stet gives them their looks.
+import time { Date }
+import unicode
+import ./history { Event }
+import ./lineages { Line }
+import ./placement { Placement }
+import ./storyline { Plot, Stage }
+import ./timeline { Phase, Slot, Timeline }
+import ./untangle
+
+pub const label_height = 18
+
+// A bend lies between these two distances above its row's level, so that it ends at a label's top.
+const bend_start = Phase.change.above
+const bend_end = label_height / 2
+
+pub data Point { x: Int, y: Int }
+
+pub data Stretch { line: Line, x: Int, top: Int, bottom: Int }
+pub data Curve { from: Point, to: Point, is_crossing: Bool }
+pub data Arrow { from: Point, to: Point, remark: Text }
+pub data Dot { at: Point, remark: Text }
+pub data Label { at: Point, name: Text, is_compared: Bool, remark: Text }
+
+pub data Frame { bracket: Size, top_left: Point, bottom_right: Point, has_newcomer: Bool }
+
+pub data Shapes {
+  stretches: List<Stretch> = [],
+  curves: List<Curve> = [],
+  arrows: List<Arrow> = [],
+  dots: List<Dot> = [],
+  labels: List<Label> = [],
+  frames: List<Frame> = [],
+}
+
+// A lineage that has been laid out from left to right, and is waiting for a timeline.
+pub type Figure { plot: Plot, stages: List<Stage>, slots: List<Slot>, placement: Placement }
+
+pub fn Figure.new(take plot: Plot) -> Figure {
+  story = untangle.best_storyline(plot)
+  half_widths = plot.lineage.municipalities.map(municipality => {
+    widest =
+      municipality.names.map(name => label_width(name.text)).max() else panic("it has a name")
+    max(widest / 2 + 6, 32)  // The minimum leaves room for a bracket's number.
+  })
+
+  slots = timeline.slots_of(plot, story.stages)
+  placed = placement.place(plot, story, half_widths)
+  Figure { plot, stages: story.stages, slots, placement: placed }
+}
+
+pub fn Figure.width(self) -> Int { @placement.width }
+
+pub fn Figure.slots_needed(self) -> List<Slot> {
+  originals = @plot.lineage.municipalities.filter(municipality => municipality.is_original)
+  @slots + originals.map(original => Slot { date: original.founded, phase: :founding })
+}
+
+// The viewer chooses the font, so this is a generous guess for bold Helvetica of 12 pixels.
+pub fn label_width(name: Str) -> Int {
+  var tenths = 0
+  for c in unicode.nfd(name).chars {
+    tenths += match c {
+      'f' | 'i' | 'j' | 'l' | 'r' | 't' | 'I' | ' ' | '-' | '.' | '\'' | '(' | ')' | '/' => 44
+      'm' | 'w' | 'M' | 'W' => 113
+      'A'..='Z' => 90
+      'a'..='z' | '0'..='9' => 74
+      else => 90 * unicode.char_width(c)
+    }
+  }
+
+  tenths / 10 + 14
+}
+
+pub fn Figure.shapes(self, rows: Timeline) -> Shapes {
+  var shapes = Shapes {}
+  @add_lines(edit shapes, rows)
+
+  // Where each line is, as the stages go by.
+  var x_of = List.filled(@plot.folds.size, 0)
+  var starting = List.filled(@stages.size, List<(Line, Int)>())
+  for track in @placement.tracks {
+    line = track.line else continue
+    if track.top is some(top) { starting[top].push((line, track.x)) } else { x_of[line] = track.x }
+  }
+
+  for number, stage in @stages {
+    for (line, x) in starting[number] { x_of[line] = x }
+    if stage.is_crossing { continue }
+
+    y = rows.levels[@slots[number]]
+    if stage.turn is :event(at) {
+      @add_event(edit shapes, @plot.lineage.events[at], x_of, y)
+    } else {
+      @add_compared_names(edit shapes, @plot.date_of(stage.turn), x_of, y)
+    }
+  }
+
+  @add_frames(edit shapes, rows)
+  shapes
+}
+
+// The level above which a line is only an empty place.
+fn Figure.first_level(self, rows: Timeline, line: Line) -> Int? {
+  municipality = @plot.lineage.municipalities[line]
+  if not municipality.is_original { return none }
+  rows.levels[Slot { date: municipality.founded, phase: :founding }]
+}
+
+fn Figure.add_lines(self, edit shapes: Shapes, rows: Timeline) {
+  for track in @placement.tracks {
+    line = track.line else continue
+    bottom = track.bottom.map(stage => rows.levels[@slots[stage]] - bend_start) else rows.bottom
+    bent_in = track.top.map(stage => rows.levels[@slots[stage]] - bend_end)
+    if @first_level(rows, line) is some(founded) and not (bent_in is some(top) and top > founded) {
+      if bottom < founded { continue }
+      shapes.stretches.push(Stretch { line, x: track.x, top: founded, bottom })
+
+      newcomer = @plot.lineage.municipalities[line]
+      at = Point { x: track.x, y: founded }
+      name = newcomer.names[0].text
+      @add_name(edit shapes, line, at, newcomer.founded, name, "{newcomer.founded} found {name}")
+    } else {
+      top = bent_in else panic("any other track begins with a bend")
+      shapes.stretches.push(Stretch { line, x: track.x, top, bottom })
+    }
+  }
+
+  for bend in @placement.bends {
+    (from, to) = (@placement.tracks[bend.from], @placement.tracks[bend.to])
+    y = rows.levels[@slots[bend.stage]]
+    if from.line is some(line) and @first_level(rows, line) is some(founded) and y < founded {
+      continue
+    }
+
+    shapes.curves.push(Curve {
+      from: Point { x: from.x, y: y - bend_start },
+      to: Point { x: to.x, y: y - bend_end },
+      is_crossing: @stages[bend.stage].is_crossing,
+    })
+  }
+}
+
+fn Figure.add_event(self, edit shapes: Shapes, event: Event, x_of: [Int], y: Int) {
+  remark = event.entry.written()
+  for at, line in event.to {
+    to = Point { x: x_of[line], y }
+    if event.entry.kind is :transfer {
+      shapes.arrows.push(Arrow { from: Point { x: x_of[event.from[0]], y }, to, remark })
+    } else if event.entry.kind is :renaming or not event.from.has(line) {
+      @add_name(edit shapes, line, to, event.date(), event.entry.to[at], remark)
+    } else {
+      shapes.dots.push(Dot { at: to, remark })
+    }
+  }
+}
+
+// A name that's given on a compared date is about to be shown in that date's row, so a dot will do.
+fn Figure.add_name(
+  self,
+  edit shapes: Shapes,
+  line: Line,
+  at: Point,
+  date: Date,
+  name: Str,
+  remark: Str,
+) {
+  municipality = @plot.lineage.municipalities[line]
+  is_compared = date == @plot.period.earlier or date == @plot.period.later
+  if is_compared and municipality.exists_on(date) and municipality.name_on(date) == name {
+    shapes.dots.push(Dot { at, remark })
+  } else {
+    shapes.labels.push(Label { at, name, is_compared: false, remark })
+  }
+}
+
+fn Figure.add_compared_names(self, edit shapes: Shapes, date: Date, x_of: [Int], y: Int) {
+  for line, municipality in @plot.lineage.municipalities {
+    if not municipality.exists_on(date) { continue }
+    name = municipality.name_on(date)
+    at = Point { x: x_of[line], y }
+    shapes.labels.push(Label { at, name, is_compared: true, remark: "{name} on {date}" })
+  }
+}
+
+fn Figure.add_frames(self, edit shapes: Shapes, rows: Timeline) {
+  top = rows.levels[Slot { date: @plot.period.earlier, phase: :earlier_date }] - 30
+  bottom = rows.levels[Slot { date: @plot.period.later, phase: :later_date }] + 18
+
+  var with_newcomer = Set<storyline.Fold>()
+  for line, municipality in @plot.lineage.municipalities {
+    if @plot.period.is_newcomer(municipality) { _ = with_newcomer.add(@plot.folds[line]) }
+  }
+
+  for bracket, (left, right) in @placement.bracket_edges(@plot) {
+    shapes.frames.push(Frame {
+      bracket,
+      top_left: Point { x: left, y: top },
+      bottom_right: Point { x: right, y: bottom },
+      has_newcomer: with_newcomer.has(:bracket(bracket)),
+    })
+  }
+}
