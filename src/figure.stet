@@ -51,6 +51,8 @@ pub fn Figure.new(take plot: Plot) -> Figure {
 
 pub fn Figure.width(self) -> Int { @placement.width }
 
+pub fn Figure.stage_count(self) -> Int { @stages.size }
+
 pub fn Figure.slots_needed(self) -> List<Slot> {
   originals = @plot.lineage.municipalities.filter(municipality => municipality.is_original)
   @slots + originals.map(original => Slot { date: original.founded, phase: :founding })

@@ -4,13 +4,18 @@ import io
 import system
 import time { Date }
 import ./brackets { Period }
+import ./figure { Figure }
 import ./history { History }
 import ./lineages { Lineage }
 import ./register
 import ./report
+import ./storyline { Plot }
+import ./svg
 
 // Traces municipalities through mergers, divisions, renamings and transfers of land.
 type Command =
+  // draw the lineages as SVG, with brackets around the groups that compare lists
+  | draw(register: cli.FileOrDash, Options)
   // list the groups that cover the same land on two dates
   | compare(register: cli.FileOrDash, Options)
 
@@ -78,12 +83,24 @@ fn refuse_overwriting(file: cli.FileOrDash, out: cli.File?) {
 }
 
 fn run(command: Command) {
-  :compare(file, options) = command
+  (file, options) = match command {
+    :draw(named, given) | :compare(named, given) => (named, given)
+  }
+
   refuse_overwriting(file, options.out)
-  past = replay(read_register(file).entries)
+  records = read_register(file)
+  past = replay(records.entries)
   period = choose_period(past, options)
   shown = choose_lineages(past, options.only)
-  output = report.text(past, shown, period, brackets.find(past, period))
+  found = brackets.find(past, period)
+  output = match command {
+    :compare(_, _) => report.text(past, shown, period, found)
+    :draw(_, _) => {
+      figures = shown.map(lineage => Figure(Plot(lineage, period, found)))
+      svg.picture(records.title else "Municipal lineages", period, figures)
+    }
+  }
+
   io.save_or_print(options.out?.path(), add => add(output)) catch e {
     fail Failure.write_failed("can't write the output: {e.text()}")
   }

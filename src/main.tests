@@ -7,6 +7,8 @@ const valley = """
   1920-01-01 rename Au -> Aue
   """
 
+const example: [u8] = embed "../examples/talberg.txt"
+
 fn with_tool(scene: fn()) {
   scenarios.run(main, autostart: false, files: [("valley", valley), ("old", "an old file")], scene)
 }
@@ -59,7 +61,32 @@ test "a bracket that gains land from no municipality says so" with scenarios {
     )
     expect run_command("compare - --to 1860-01-01", input: input).stdout
       .contains("On 1850-01-01: no municipality\n  On 1860-01-01: B\n")
+    expect run_command("draw -", input: input).stdout.contains("A dashed bracket gains land")
     expect not run_command("compare - --from 1860-01-01", input: input).stdout.contains("Not the")
+  })
+}
+
+test "draws the lineages, with the brackets numbered as compare numbers them" with scenarios {
+  with_tool(() => {
+    drawing = run_command("draw valley").stdout
+    expect drawing.starts_with("<svg ") and drawing.contains("2 lineages, 2 brackets")
+    expect ["Äsch", "Wil", "Au", "Aue", "Egg"].all(name => drawing.contains(">{name}</text>"))
+    expect drawing.contains("<title>1900-01-01 merge Wil + Äsch -&gt; Au: by decree</title>")
+
+    expect run_command("draw valley -o old") == CommandResult {}
+    expect read_file("old") == drawing
+
+    part = run_command("draw valley --only Egg").stdout
+    expect part.contains(">2</text>") and not part.contains("Wil")
+  })
+}
+
+test "names, notes and the title can't become markup" with scenarios {
+  input = "title: <b>&\n1850-01-01 found <b>\n1860-01-01 rename <b> -> \u{ffff}: </title><b>"
+  with_tool(() => {
+    drawing = run_command("draw -", input: input).stdout
+    expect drawing.contains(">&lt;b&gt;&amp;</text>") and drawing.contains(">&lt;b&gt;</text>")
+    expect not drawing.contains("<b>") and not drawing.contains("\u{ffff}")
   })
 }
 
@@ -89,6 +116,17 @@ test "a request that can't be met exits with 2, and lost output with 3" with sce
       == failure(2, "--out would overwrite the register")
     expect run_command("compare valley --to 1900").exit_code == 2
     expect run_command("compare valley -o missing/out").exit_code == 3
+  })
+}
+
+// Changes one byte of a register, or cuts the register off there.
+test "a damaged register is drawn or refused" (position: u16, new_byte: u8?) with scenarios {
+  var input = copy example
+  index = Int(position) % input.size
+  if new_byte is some(byte) { input[index] = byte } else { input.truncate(index) }
+  with_tool(() => {
+    ended = run_command("draw -", input: input)
+    expect ended.exit_code == if ended.stdout.ends_with("</svg>\n") { 0 } else { 1 }
   })
 }
 

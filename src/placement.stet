@@ -67,6 +67,10 @@ fn Walk.add_track(edit self, line: Line?, half_width: Int, top: Size?) -> TrackI
   @placement.tracks.size - 1
 }
 
+fn Walk.add_bend(edit self, stage: Size, from: TrackId, to: TrackId) {
+  if from != to { @placement.bends.push(Bend { stage, from, to }) }
+}
+
 fn Walk.follow(edit self, number: Size, stage: Stage, half_widths: [Int]) {
   above = copy @order[stage.at..stage.at + stage.above.size]
   track_of = Map.of_pairs(List.filled_by(above.size, at => (stage.above[at], above[at])))
@@ -86,9 +90,10 @@ fn Walk.follow(edit self, number: Size, stage: Stage, half_widths: [Int]) {
   }
 
   for at, to in below {
-    sources = if stage.is_crossing { List.filled(1, track_of[stage.below[at]]) } else { above }
-    for from in sources {
-      if from != to { @placement.bends.push(Bend { stage: number, from, to }) }
+    if stage.is_crossing {
+      @add_bend(number, track_of[stage.below[at]], to)
+    } else {
+      for from in above { @add_bend(number, from, to) }
     }
   }
 

@@ -28,6 +28,9 @@ expect_text out 'On 1850-01-01: Oberwil + Unterwil'
 expect_exit 0 "$PROGRAM" compare register -o saved
 expect_text saved 'On 1893-01-01: Wil'
 
+expect_exit 0 "$PROGRAM" draw register -o picture.svg
+expect_text picture.svg '1 lineage, 1 bracket'
+
 echo '1900-01-01 rename Oberwil -> Au' >> register
 expect_exit 1 "$PROGRAM" compare register
 expect_text err 'line 3: Oberwil ended on 1893-01-01'

@@ -1,0 +1,174 @@
+// Sets the figures side by side on shelves, each with its own timeline, and writes them as SVG.
+import markup
+import ./brackets { Period }
+import ./figure { Arrow, Curve, Figure, Frame, Label, Shapes, label_height, label_width }
+import ./timeline { Timeline }
+
+const margin = 24
+const axis_width = 104
+const header_height = 112
+const figure_gap = 40
+const shelf_gap = 44
+
+// A shelf holds this much, unless a single lineage is wider.
+const shelf_width = 1200
+
+// The header's own words need this much.
+const least_width = 740
+
+const style: Html = embed "style.svg"
+
+// style.svg has this many colors, which the lineages take in turn.
+const color_count = 6
+
+type Shelf { figures: List<Figure> = [], width: Int = 0 }
+
+// Puts each figure on the first shelf that has room, beginning with the busiest, so that the
+// municipalities to which little happened end up together on short shelves.
+fn shelve(take figures: List<Figure>) -> List<Shelf> {
+  figures.sort_by(figure => -figure.stage_count())
+  room = figures.map(figure => figure.width()).max().map(widest => max(widest, shelf_width))
+    else shelf_width
+
+  var shelves = List<Shelf>()
+  for figure in take figures {
+    if edit shelves.first_where(shelf => shelf.width + figure_gap + figure.width() <= room)
+        is some(shelf) {
+      shelf.width += figure_gap + figure.width()
+      shelf.figures.push(figure)
+    } else {
+      width = figure.width()
+      shelves.push(Shelf { figures: [figure], width })
+    }
+  }
+
+  shelves
+}
+
+pub fn picture(title: Str, period: Period, take figures: List<Figure>) -> Text {
+  lineage_count = figures.size
+  shelves = shelve(figures)
+  var width = max(least_width, 2 * label_width(title) + 2 * margin)
+  for shelf in shelves { width = max(width, axis_width + shelf.width + 2 * margin) }
+
+  var parts = List<Html>(), frames = List<Frame>(), y = header_height, drawn = 0
+  for shelf in shelves {
+    rows = Timeline(shelf.figures.flat_map(figure => figure.slots_needed()), y)
+    parts.push(axis(rows, y, width))
+
+    var x = margin + axis_width
+    for figure in shelf.figures {
+      shapes = figure.shapes(rows)
+      parts.push(lineage(shapes, x, rows.bottom, drawn % color_count))
+      frames.extend(shapes.frames)
+      x += figure.width() + figure_gap
+      drawn += 1
+    }
+
+    y = rows.bottom + shelf_gap
+  }
+
+  page: Html = """
+    <svg xmlns="http://www.w3.org/2000/svg" width="{width}" height="{y}" viewBox="0 0 {width} {y}">
+    <title>{title}</title>
+    {style}<rect class="paper" width="{width}" height="{y}"/>
+    {header(title, period, lineage_count, frames)}{parts}</svg>
+
+    """
+  page.xml()
+}
+
+fn header(title: Str, period: Period, lineage_count: Int, frames: [Frame]) -> Html {
+  lineages = lineage_count.with_noun("lineage", "lineages")
+  brackets = frames.size.with_noun("bracket", "brackets")
+  warning: Html = if frames.any(frame => frame.has_newcomer) {
+    `<tspan class="warning"> A dashed bracket gains land that was in no municipality.</tspan>`
+  } else {
+    ""
+  }
+
+  """
+    <text class="title" x="{margin}" y="44">{title}</text>
+    <text class="legend" x="{margin}" y="68">{lineages}, {brackets}. A bracket is a smallest group that covers the same land on {period.earlier} and {period.later}.</text>
+    <text class="legend" x="{margin}" y="86">An arrow is a transfer of land. The years aren't to scale.{warning}</text>
+
+    """
+}
+
+fn axis(rows: Timeline, top: Int, width: Int) -> Html {
+  var parts = List<Html>()
+  parts.push(
+    "<line class='rule' x1='{margin}' x2='{width - margin}' y1='{top - 12}' y2='{top - 12}'/>\n"
+  )
+  for slot, y in rows.levels {
+    if slot.phase is :afterward { continue }
+
+    is_compared = slot.phase is :earlier_date | :later_date
+    kind = if is_compared { "compared" } else { "day" }
+    parts.push("""
+      <g class="{kind}"><text x="{margin}" y="{y + 4}">{slot.date}</text><line x1="{margin + 78}" x2="{width - margin}" y1="{y}" y2="{y}"/></g>
+
+      """)
+  }
+
+  Html.join(parts)
+}
+
+fn lineage(shapes: Shapes, left: Int, bottom: Int, color: Int) -> Html {
+  var parts = shapes.frames.map(frame => bracket(frame))
+  for stretch in shapes.stretches {
+    parts.push("<path class='line' d='M{stretch.x} {stretch.top}V{stretch.bottom}'/>\n")
+    if stretch.bottom == bottom {
+      parts.push("<path class='line onward' d='M{stretch.x} {bottom}v14'/>\n")
+    }
+  }
+
+  parts.extend(shapes.curves.map(one => curve(one)))
+  parts.extend(shapes.arrows.map(one => arrow(one)))
+  for dot in shapes.dots {
+    parts.push(
+      "<circle class='dot' cx='{dot.at.x}' cy='{dot.at.y}' r='4.5'><title>{dot.remark}</title></circle>\n"
+    )
+  }
+
+  parts.extend(shapes.labels.map(one => label(one)))
+  "<g class='lineage color{color}' transform='translate({left})'>\n{parts}</g>\n"
+}
+
+fn bracket(frame: Frame) -> Html {
+  (left, top) = (frame.top_left.x, frame.top_left.y)
+  (width, height) = (frame.bottom_right.x - left, frame.bottom_right.y - top)
+  kind = if frame.has_newcomer { "bracket growing" } else { "bracket" }
+  """
+    <g class="{kind}"><rect x="{left}" y="{top}" width="{width}" height="{height}"/><path d="M{left} {top + 14}v-14h{width}v14M{left} {top + height - 14}v14h{width}v-14"/><text x="{left + 4}" y="{top + 14}">{frame.bracket + 1}</text></g>
+
+    """
+}
+
+// A line that crosses others has a pale edge, so that it doesn't seem to join them.
+fn curve(shape: Curve) -> Html {
+  (from, to) = (shape.from, shape.to)
+  middle = (from.y + to.y) / 2
+  path = "M{from.x} {from.y}C{from.x} {middle} {to.x} {middle} {to.x} {to.y}"
+  edge: Html = if shape.is_crossing { "<path class='edge' d='{path}'/>" } else { "" }
+  "{edge}<path class='line' d='{path}'/>\n"
+}
+
+fn arrow(shape: Arrow) -> Html {
+  (from, to) = (shape.from, shape.to)
+  way = (to.x - from.x).sign()
+  """
+    <g class="transfer"><title>{shape.remark}</title><line x1="{from.x}" x2="{to.x - 11 * way}" y1="{from.y}" y2="{to.y}"/><circle cx="{from.x}" cy="{from.y}" r="4"/><path d="M{to.x - 2 * way} {to.y}l{-11 * way} -5v10z"/></g>
+
+    """
+}
+
+fn label(shape: Label) -> Html {
+  (x, y) = (shape.at.x, shape.at.y)
+  width = label_width(shape.name)
+  kind = if shape.is_compared { "name held" } else { "name" }
+  """
+    <g class="{kind}"><title>{shape.remark}</title><rect x="{x - width / 2}" y="{y - label_height / 2}" width="{width}" height="{label_height}" rx="9"/><text x="{x}" y="{y + 4}">{shape.name}</text></g>
+
+    """
+}
