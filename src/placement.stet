@@ -1,12 +1,11 @@
 // Turns a storyline's orders into distances from the left. A line runs straight down for as long as
 // it can, and each such stretch is a track.
-import graph
 import ./lineages { Line }
+import ./spacing { Spacing }
 import ./storyline { Fold, Plot, Stage, Storyline, splice }
 
-// The room between two brackets, and the number of times that tracks are nudged toward each other.
+// The room between two brackets.
 pub const fence_width = 16
-const nudging_rounds = 60
 
 // A position in `Placement.tracks`.
 pub type TrackId = Size
@@ -152,49 +151,17 @@ fn Walk.fence_between(edit self, plot: Plot, left: TrackId, right: TrackId) -> T
 
 // Gives every track its x, in as little width as the neighbors allow.
 fn Placement.spread(edit self, neighbors: [(Int, Int)]) {
-  to_right = graph.Graph.from_edges(@tracks.size, neighbors) else panic("neighbors are tracks")
-  to_left = to_right.reversed()
-  left_first = to_left.reverse_toposort() catch _ { panic("two tracks never change places") }
-
-  // Halfway between the leftmost placement and the rightmost is one too, and a balanced start.
-  for id in left_first { @tracks[id].x = @leftmost(to_left, id) }
-  @width = @tracks.map(track => track.x + track.half_width).max() else panic("a lineage has a line")
-  packed_left = @tracks.map(track => track.x)
-  for id in reverse left_first { @tracks[id].x = @rightmost(to_right, id) }
-  for id, x in packed_left { @tracks[id].x = (@tracks[id].x + x) / 2 }
-
-  // A track is drawn toward those that flow into it, or if none do, toward those it flows into.
-  var pulls = List.filled(@tracks.size, List<TrackId>())
+  // A track is drawn toward those that it comes from, and a first track toward any that it meets.
+  var pulls = List.filled(@tracks.size, List<Size>())
   for bend in @bends {
-    pulls[bend.to].push(bend.from)
+    top = @tracks[bend.to].top
+    if top is none or top == bend.stage { pulls[bend.to].push(bend.from) }
     if @tracks[bend.from].top is none { pulls[bend.from].push(bend.to) }
   }
 
-  for _ in 0..nudging_rounds {
-    for id, others in pulls {
-      if others.is_empty() { continue }
-      wanted = others.sum(other => @tracks[other].x) / others.size
-      @tracks[id].x = wanted.clamp(@leftmost(to_left, id), @rightmost(to_right, id))
-    }
-  }
-}
-
-fn Placement.leftmost(self, to_left: graph.Graph, id: TrackId) -> Int {
-  var edge = 0
-  for other in to_left.successors(id) {
-    edge = max(edge, @tracks[other].x + @tracks[other].half_width)
-  }
-
-  edge + @tracks[id].half_width
-}
-
-fn Placement.rightmost(self, to_right: graph.Graph, id: TrackId) -> Int {
-  var edge = @width
-  for other in to_right.successors(id) {
-    edge = min(edge, @tracks[other].x - @tracks[other].half_width)
-  }
-
-  edge - @tracks[id].half_width
+  room = Spacing(@tracks.map(track => track.half_width), neighbors)
+  for id, x in room.balanced(pulls) { @tracks[id].x = x }
+  @width = room.width
 }
 
 // The left and right edges of each bracket, by its number.

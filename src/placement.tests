@@ -63,3 +63,13 @@ test "tracks keep the storyline's order with room for names, and brackets hold j
     for at in 1..apart.size { expect apart[at].0 - apart[at - 1].1 >= fence_width }
   }
 }
+
+test "the middle one of three partners runs straight on" {
+  expect positions("1850-01-01 found A + B + C\n1860-01-01 merge A + B + C -> D")
+    == [10, 30, 50, 30]
+}
+
+test "absorbing another later doesn't pull a municipality away from its partners" {
+  text = "1850-01-01 found A + B + C\n1860-01-01 merge A + B -> D\n1870-01-01 merge D + C -> D"
+  expect positions(text) == [10, 30, 50, 40]  // These are C, A, B and D.
+}
