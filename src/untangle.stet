@@ -5,10 +5,10 @@ import ./history { Event }
 import ./lineages { Line }
 import ./storyline { Plot, Storyline, splice }
 
-// A small lineage gets this many tries for each line. A large one stops sooner, when its tries have
-// visited about `search_work` places in all.
-const tries_per_line = 300
-const search_work = 200_000_000
+// The search gives up after this many tries for each line have brought no gain. In a large lineage
+// it stops sooner, when its tries have visited about `search_work` places in all.
+const patience_per_line = 40
+const search_work = 50_000_000
 
 // Always gives the same storyline for the same plot.
 pub fn best_storyline(plot: Plot) -> Storyline {
@@ -17,12 +17,14 @@ pub fn best_storyline(plot: Plot) -> Storyline {
   var least = clutter(plot, best), rng = random.new(1)
 
   count = ranking.size
-  for _ in 0..min(tries_per_line * count, search_work / (count * plot.turns.size)) {
-    if least == 0 { break }
+  var last_gain = 0
+  for attempt in 0..search_work / (count * plot.turns.size) {
+    if least == 0 or attempt - last_gain > patience_per_line * count { break }
 
     candidate = varied(ranking, edit rng)
     story = storyline.tell(plot, candidate)
     cost = clutter(plot, story)
+    if cost < least { last_gain = attempt }
 
     // A tie is taken too, since it often needs several changes to undo one crossing.
     if cost <= least {

@@ -1,0 +1,29 @@
+#!/bin/sh
+# Runs registers the size of a whole country through both commands.
+set -e
+
+# Writes a register of $1 villages in valleys of $2. In each valley they divide, merge with a
+# neighbor's half in a ring, and pass land along, so a valley is one lineage whose lines must cross.
+write_register() {
+  awk -v count="$1" -v valley="$2" 'BEGIN {
+    for (i = 0; i < count; i++) {
+      next_one = i - i % valley + (i + 1) % valley
+      print "1850-01-01 found Village" i
+      print 1860 + i % 40 "-01-01 divide Village" i " -> Upper" i " + Lower" i
+      print 1910 + i % 40 "-01-01 merge Lower" i " + Upper" next_one " -> Town" i
+      print 1960 + i % 40 "-01-01 transfer Town" i " -> Town" next_one
+    }
+  }' > register
+}
+
+for valley in 10 3200; do
+  write_register 3200 "$valley"
+  lineages=$((3200 / valley))
+
+  "$PROGRAM" compare register -o whole
+  [ "$(grep -c '^Bracket' whole)" = "$lineages" ]
+
+  "$PROGRAM" draw register --from 1900-01-01 --to 1950-01-01 -o picture.svg
+  [ "$(grep -c "class='lineage" picture.svg)" = "$lineages" ]
+  [ "$(grep -c 'class="bracket"' picture.svg)" = 3200 ]
+done
