@@ -39,7 +39,10 @@ pub fn labels(count: Size, events: [Event]) -> List<Size> {
 
   var sets = UnionFind.new()
   for at, event in events {
+    // Nothing has been joined needlessly.
     invariant is_forced(events, count, sets)
+
+    // The parties of every event so far have been joined.
     invariant are_joined(events[..at], sets)
 
     for done, giver in event.from {
@@ -49,8 +52,6 @@ pub fn labels(count: Size, events: [Event]) -> List<Size> {
 
       for joined, taker in event.to {
         invariant is_forced(events, count, sets)
-        invariant are_joined(events[..at], sets)
-        invariant every id in event.from[..done] { is_joined_to(id, event.to, sets) }
         invariant is_joined_to(giver, event.to[..joined], sets)
 
         _ = sets.union(giver, taker)

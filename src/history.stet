@@ -198,8 +198,6 @@ fn History.successors(edit self, entry: Entry, parties: [Id]) -> List<Id> {
 
   var ids = List<Id>()
   for name in entry.to {
-    invariant are_living(@municipalities, parties) and are_living(@municipalities, ids)
-
     ids.push(@party_called(entry.line, name, parties) else @found(name, entry.kind is :founding))
   }
 
