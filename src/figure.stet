@@ -79,7 +79,7 @@ pub fn Figure.shapes(self, rows: Timeline) -> Shapes {
   @add_lines(edit shapes, rows)
 
   // Where each line is, as the stages go by.
-  var x_of = List.filled(@plot.folds.size, 0)
+  var x_of = List.filled(@plot.enclosures.size, 0)
   var starting = List.filled(@stages.size, List<(Line, Int)>())
   for track in @placement.tracks {
     line = track.line else continue
@@ -189,9 +189,9 @@ fn Figure.add_frames(self, edit shapes: Shapes, rows: Timeline) {
   top = rows.levels[Slot { date: @plot.period.earlier, phase: :earlier_date }] - 30
   bottom = rows.levels[Slot { date: @plot.period.later, phase: :later_date }] + 18
 
-  var with_newcomer = Set<storyline.Fold>()
+  var with_newcomer = Set<storyline.Enclosure>()
   for line, municipality in @plot.lineage.municipalities {
-    if @plot.period.is_newcomer(municipality) { _ = with_newcomer.add(@plot.folds[line]) }
+    if @plot.period.is_newcomer(municipality) { _ = with_newcomer.add(@plot.enclosures[line]) }
   }
 
   for bracket, (left, right) in @placement.bracket_edges(@plot) {

@@ -50,7 +50,7 @@ fn expect_names_in_own_frames(plot: Plot, shapes: Shapes, date: Date, y: Int) {
       frame => frame.top_left.x < label.at.x < frame.bottom_right.x
         and frame.top_left.y < y < frame.bottom_right.y
     )
-    expect around.size == 1 and plot.folds[line] == :bracket(around[0].bracket)
+    expect around.size == 1 and plot.enclosures[line] == :bracket(around[0].bracket)
   }
 }
 
@@ -64,7 +64,7 @@ test "a figure keeps the rules" (seed: u32, count: EventCount, a: Year, b: Year)
   set_time_limit(120s)
   for plot in plots.of(samples.text(samples.changes(seed, count)), a, b) {
     (shapes, rows) = drawn(plot)
-    for line in 0..plot.folds.size { expect_line_spans_life(plot, shapes, rows, line) }
+    for line in 0..plot.enclosures.size { expect_line_spans_life(plot, shapes, rows, line) }
 
     for slot, y in rows.levels {
       if slot.phase is :earlier_date | :later_date {

@@ -2,7 +2,7 @@
 // it can, and each such stretch is a track.
 import ./lineages { Line }
 import ./spacing { Spacing }
-import ./storyline { Fold, Plot, Stage, Storyline, splice }
+import ./storyline { Enclosure, Plot, Stage, Storyline, splice }
 
 // The room between two brackets.
 pub const fence_width = 16
@@ -32,7 +32,7 @@ type Walk {
   order: List<TrackId> = [],
   neighbors: List<(Int, Int)> = [],
   is_in_period: Bool = false,
-  fences: Map<(Fold, Fold), TrackId> = Map(),
+  fences: Map<(Enclosure, Enclosure), TrackId> = Map(),
 }
 
 // Each line is given `half_widths[line]` of room on both sides, for its names.
@@ -138,8 +138,10 @@ fn Walk.keep_apart(edit self, plot: Plot, start: Size, end: Size) {
 
 // One fence stands for the whole period, which is what makes a bracket a rectangle.
 fn Walk.fence_between(edit self, plot: Plot, left: TrackId, right: TrackId) -> TrackId? {
-  sides =
-    (plot.folds[try @placement.tracks[left].line], plot.folds[try @placement.tracks[right].line])
+  sides = (
+    plot.enclosures[try @placement.tracks[left].line],
+    plot.enclosures[try @placement.tracks[right].line],
+  )
   if sides.0 == sides.1 { return none }
   if not @fences.has(sides) {
     fence = @add_track(none, fence_width / 2, none)
@@ -169,7 +171,7 @@ pub fn Placement.bracket_edges(self, plot: Plot) -> Map<Size, (Int, Int)> {
   var edges = Map<Size, (Int, Int)>()
   for track in @tracks {
     if not track.is_in_period { continue }
-    if track.line is some(line) and plot.folds[line] is :bracket(bracket) {
+    if track.line is some(line) and plot.enclosures[line] is :bracket(bracket) {
       (left, right) = (track.x - track.half_width, track.x + track.half_width)
       edit known = edges.get_or_insert(bracket, (left, right))
       known = (min(known.0, left), max(known.1, right))
@@ -177,9 +179,4 @@ pub fn Placement.bracket_edges(self, plot: Plot) -> Map<Size, (Int, Int)> {
   }
 
   edges
-}
-
-// Whether the track is there just after this stage.
-pub fn Track.is_below(self, stage: Size) -> Bool {
-  not (@top is some(top) and stage < top) and not (@bottom is some(bottom) and bottom <= stage)
 }

@@ -2,11 +2,16 @@ import random
 import ./plots
 import ./samples { EventCount, Year }
 
-fn as_founded(plot: Plot) -> List<Line> { List.filled_by(plot.folds.size, line => Line(line)) }
+fn as_founded(plot: Plot) -> List<Line> { List.filled_by(plot.enclosures.size, line => Line(line)) }
+
+// Whether the track is there just after this stage.
+fn Track.is_below(self, stage: Size) -> Bool {
+  not (@top is some(top) and stage < top) and not (@bottom is some(bottom) and bottom <= stage)
+}
 
 fn positions(text: Str) -> List<Int> {
   plot = plots.of(text, 1850, 1880)[0]
-  half_widths = plot.folds.map(_ => 10)
+  half_widths = plot.enclosures.map(_ => 10)
   place(plot, storyline.tell(plot, as_founded(plot)), half_widths).tracks.map(track => track.x)
 }
 
@@ -32,7 +37,7 @@ test "tracks keep the storyline's order with room for names, and brackets hold j
     var ranking = as_founded(plot)
     rng.shuffle(edit ranking)
     story = storyline.tell(plot, ranking)
-    half_widths = plot.folds.map(_ => 10 + rng.below(50))
+    half_widths = plot.enclosures.map(_ => 10 + rng.below(50))
     placement = place(plot, story, half_widths)
     edges = placement.bracket_edges(plot)
 
@@ -52,7 +57,7 @@ test "tracks keep the storyline's order with room for names, and brackets hold j
         taken = track.x + half_widths[order[at]]
         if not is_in_period { continue }
         for bracket, (left, right) in edges {
-          expect (left < track.x < right) == (plot.folds[order[at]] == :bracket(bracket))
+          expect (left < track.x < right) == (plot.enclosures[order[at]] == :bracket(bracket))
         }
       }
 

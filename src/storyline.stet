@@ -11,7 +11,7 @@ import ./groups { Groups }
 import ./lineages { Line, Lineage }
 
 // The bracket that a line is in. One that's in none has to stay outside all of them.
-pub type Fold = bracket(Size) | outside
+pub type Enclosure = bracket(Size) | outside
 
 // What happens, which is an event by its position in the lineage, or one of the compared dates.
 pub type Turn = event(Size) | earlier_date | later_date
@@ -29,14 +29,15 @@ pub data Stage {
 pub data Storyline { start: List<Line>, stages: List<Stage> }
 
 // All that the order of a lineage's lines depends on.
-pub data Plot { lineage: Lineage, period: Period, folds: List<Fold>, turns: List<Turn> }
+pub data Plot { lineage: Lineage, period: Period, enclosures: List<Enclosure>, turns: List<Turn> }
 
 pub fn Plot.new(take lineage: Lineage, period: Period, found: Groups) -> Plot {
-  folds = lineage.ids.map(id => found.group_of[id].map(n => Fold.bracket(n)) else Fold.outside)
+  enclosures =
+    lineage.ids.map(id => found.group_of[id].map(n => Enclosure.bracket(n)) else Enclosure.outside)
   var turns = List.filled_by(lineage.events.size, at => Turn.event(at))
   turns.insert(lineage.events.count(event => event.date() <= period.later), :later_date)
   turns.insert(lineage.events.count(event => event.date() <= period.earlier), :earlier_date)
-  Plot { lineage, period, folds, turns }
+  Plot { lineage, period, enclosures, turns }
 }
 
 pub fn Plot.date_of(self, turn: Turn) -> Date {
@@ -58,7 +59,7 @@ pub fn tell(plot: Plot, ranking: [Line]) -> Storyline {
     match turn {
       :earlier_date => stages.push(Stage { turn })
       :later_date => {
-        undo_crossing(edit order, edit stages, turn, 0, by_fold(order, plot.folds))
+        undo_crossing(edit order, edit stages, turn, 0, by_bracket(order, plot.enclosures))
         stages.push(Stage { turn })
       }
       :event(number) => {
@@ -120,13 +121,13 @@ fn bring_together(
 }
 
 // Puts each bracket's lines together, around their average position.
-fn by_fold(order: [Line], folds: [Fold]) -> List<Line> {
-  var places = Map<Fold, List<Int>>()
-  for at, line in order { places.get_or_insert(folds[line], []).push(at) }
+fn by_bracket(order: [Line], enclosures: [Enclosure]) -> List<Line> {
+  var places = Map<Enclosure, List<Int>>()
+  for at, line in order { places.get_or_insert(enclosures[line], []).push(at) }
 
   var bundles = List<List<Int>>()
-  for fold, bundle in places {
-    if fold is :outside {
+  for enclosure, bundle in places {
+    if enclosure is :outside {
       bundles.extend(bundle.map(at => List.filled(1, at)))
     } else {
       bundles.push(bundle)

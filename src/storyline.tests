@@ -2,7 +2,7 @@ import random
 import ./plots
 import ./samples { EventCount, Year }
 
-fn as_founded(plot: Plot) -> List<Line> { List.filled_by(plot.folds.size, line => Line(line)) }
+fn as_founded(plot: Plot) -> List<Line> { List.filled_by(plot.enclosures.size, line => Line(line)) }
 
 fn shuffled(plot: Plot, seed: u32) -> List<Line> {
   var ranking = as_founded(plot), rng = random.new(seed)
@@ -40,9 +40,9 @@ test "lines cross after the later date to let a bracket stay whole" {
 }
 
 fn expect_brackets_whole(plot: Plot, order: [Line]) {
-  var runs = order.map(line => plot.folds[line])
+  var runs = order.map(line => plot.enclosures[line])
   runs.dedup()
-  runs.retain(fold => fold is not :outside)
+  runs.retain(enclosure => enclosure is not :outside)
   expect Set.of(runs).size == runs.size
 }
 

@@ -49,7 +49,7 @@ fn varied(ranking: [Line], edit rng: random.Rng) -> List<Line> {
 // over.
 fn clutter(plot: Plot, story: Storyline) -> Int {
   var order = copy story.start, total = 0
-  var was_at = List.filled(plot.folds.size, 0)
+  var was_at = List.filled(plot.enclosures.size, 0)
   for stage in story.stages {
     if stage.is_crossing {
       for at, line in stage.above { was_at[line] = at }
@@ -72,7 +72,7 @@ fn place_of(order: [Line], line: Line) -> Int {
 // A first guess. Each line starts as a chain of its own, and each event joins its parties' chains
 // by their nearest ends. The events between the dates go first, which keeps a bracket in one piece.
 fn chained(plot: Plot) -> List<Line> {
-  var chain_of = List.filled_by(plot.folds.size, line => Line(line))
+  var chain_of = List.filled_by(plot.enclosures.size, line => Line(line))
   var chains = chain_of.map(line => List.filled(1, line))
   for event in plot.lineage.events.sorted_by(event => not plot.period.has(event.date())) {
     parties = side_by_side(event)
