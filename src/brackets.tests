@@ -43,7 +43,7 @@ test "land that goes back where it came from has still crossed" {
 // that some of its land may have had. Land that's founded on later is named after its founder.
 fn origins(changes: [Change], earlier: Int, later: Int) -> Map<Text, Set<Text>> {
   var held = Map<Text, Set<Text>>()
-  for change in changes.filter(change => change.year <= later) {
+  for change in changes.filter(change => change.date <= new_year(later)) {
     var land = Set<Text>()
     for name in change.from {
       land.add_all(held.get(name) else panic("a sample only names the living"))
@@ -51,10 +51,10 @@ fn origins(changes: [Change], earlier: Int, later: Int) -> Map<Text, Set<Text>> 
     }
 
     for name in change.to {
-      if change.year <= earlier {
+      if change.date <= new_year(earlier) {
         held[name] = Set.of([name])
       } else if change.verb == "found" {
-        held[name] = Set.of(["land of {name}"])
+        held[name] = Set.of(["land of {name}, by {change.note}"])
       } else {
         held.get_or_insert(name, Set()).add_all(land)
       }
@@ -91,6 +91,6 @@ fn modeled(changes: [Change], earlier: Int, later: Int) -> List<Text> {
 
 test "agrees with a model that follows the land" (seed: u32, count: EventCount, a: Year, b: Year) {
   changes = samples.changes(seed, count)
-  expect compared(samples.text(changes), min(a, b), max(a, b))
+  expect compared(samples.text(samples.untidy(seed, changes)), min(a, b), max(a, b))
     == modeled(changes, min(a, b), max(a, b))
 }

@@ -62,7 +62,7 @@ fn expect_nothing_crosses(frame: Frame, from: Point, to: Point) {
 
 test "a figure keeps the rules" (seed: u32, count: EventCount, a: Year, b: Year) {
   set_time_limit(120s)
-  for plot in plots.of(samples.text(samples.changes(seed, count)), a, b) {
+  for plot in plots.of(samples.register(seed, count), a, b) {
     (shapes, rows) = drawn(plot)
     for line in 0..plot.enclosures.size { expect_line_spans_life(plot, shapes, rows, line) }
 

@@ -16,7 +16,7 @@ test "only land relates municipalities, and not a shared founding or name" {
 }
 
 test "each municipality and each change is in one lineage" (seed: u32, count: EventCount) {
-  past = history.replay(register.parse(samples.text(samples.changes(seed, count))).entries)
+  past = history.replay(register.parse(samples.register(seed, count)).entries)
   found = separate(past)
   expect found.flat_map(lineage => lineage.ids).sorted()
     == List.filled_by(past.municipalities.size, id => Id(id))
@@ -29,6 +29,6 @@ test "each municipality and each change is in one lineage" (seed: u32, count: Ev
     }
   }
 
-  expect events.sorted_by(event => event.entry.line)
+  expect events.sorted_by(event => (event.date(), event.entry.line))
     == past.events.filter(event => event.entry.kind is not :founding)
 }

@@ -33,7 +33,7 @@ test "tracks keep the storyline's order with room for names, and brackets hold j
   b: Year,
 ) {
   var rng = random.new(seed)
-  for plot in plots.of(samples.text(samples.changes(seed, count)), a, b) {
+  for plot in plots.of(samples.register(seed, count), a, b) {
     var ranking = as_founded(plot)
     rng.shuffle(edit ranking)
     story = storyline.tell(plot, ranking)

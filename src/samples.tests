@@ -1,36 +1,44 @@
-// Makes up registers that could have happened, for the other tests. Nothing here calls the program.
-import random
+// Makes up registers for the other tests. Nothing here calls the program.
+import random { Rng }
 import time { Date }
 
 pub type EventCount = Int where 0 <= it <= 40
 
-// A sample's changes are all within these years, so that many of them share a day.
+// A sample's changes are about within these years, and many of them share a New Year's Day.
 pub type Year = Int where 1850 <= it <= 1880
 
-pub data Change { year: Int, verb: Text, from: List<Text>, to: List<Text> }
+// No two changes of a sample have the same note, so it tells them apart in the output.
+pub data Change { date: Date, verb: Text, from: List<Text>, to: List<Text>, note: Text }
+
+// These differ in length, so that lines need different amounts of room.
+const stems = ["Au", "Wil", "Sankt Jost", "Oberdorf am Walensee"]
 
 pub fn new_year(year: Int) -> Date { Date.of(year, 1, 1) else panic("that's a year") }
 
-pub fn text(changes: [Change]) -> Text {
-  changes
-    .map(change => {
-      arrow = if change.from.is_empty() { "" } else { " -> " }
-      "{change.year}-01-01 {change.verb} {change.from.join(" + ")}{arrow}{change.to.join(" + ")}\n"
-    })
-    .join("")
+fn days_after(date: Date, days: Int) -> Date { date.plus_days(days) else panic("that's a date") }
+
+pub fn Change.written(self) -> Text {
+  arrow = if @from.is_empty() { "" } else { " -> " }
+  "{@date} {@verb} {@from.join(" + ")}{arrow}{@to.join(" + ")}: {@note}"
 }
 
-// Returns changes of these verbs, in order of date. No name is ever used twice.
+pub fn text(changes: [Change]) -> Text { changes.map(change => "{change.written()}\n").join("") }
+
+// A register that could have happened, but is untidy.
+pub fn register(seed: u32, count: Int) -> Text { text(untidy(seed, changes(seed, count))) }
+
+// Returns changes of these verbs that could have happened, in order of date. A name that has been
+// given up is often used again, even on the same day.
 pub fn changes(
   seed: u32,
   count: Int,
   verbs: [Str] = ["merge", "merge", "divide", "rename", "transfer", "transfer", "found"],
 ) -> List<Change> {
-  var rng = random.new(seed), year = 1850
-  var living = List.filled_by(2 + rng.below(2 * count + 1), n => "Old{n}")
-  var made: List<Change> = [Change { year, verb: "found", from: [], to: living }]
+  var rng = random.new(seed), date = new_year(1850), given_up = List<Text>()
+  var living = List.filled_by(2 + rng.below(2 * count + 1), n => "{stems[n % stems.size]} {n}")
+  var made: List<Change> = [Change { date, verb: "found", from: [], to: living, note: "census" }]
   for step in 0..count {
-    year += rng.below(2)
+    date = next_date(date, edit rng)
     rng.shuffle(edit living)
     verb = verbs[rng.below(verbs.size)]
     if living.size < 2 and (verb == "merge" or verb == "transfer") { continue }
@@ -43,16 +51,56 @@ pub fn changes(
     }
 
     from = copy living[..from_count]
-    var to = List.filled_by(to_count, n => "New{step}x{n}")
+    var to = List.filled_by(to_count, n => "{stems[rng.below(stems.size)]} {step}x{n}")
     if verb == "transfer" {
       to = [living[1]]
     } else {
-      if (verb == "merge" or verb == "divide") and rng.below(3) == 0 { to[0] = from[0] }
+      if rng.below(2) == 0 and given_up.pop() is some(name) { to[rng.below(to_count)] = name }
+      if (verb == "merge" or verb == "divide") and rng.below(3) == 0 {
+        to[rng.below(to_count)] = from[rng.below(from_count)]
+      }
+
+      given_up.extend(from.filter(name => not to.has(name)))
       living = living[from_count..] + to
     }
 
-    made.push(Change { year, verb, from, to })
+    made.push(Change { date, verb, from, to, note: "decree {step}" })
   }
 
   made
+}
+
+// Most tests compare two New Year's Days, so changes fall on, just before and just after those.
+fn next_date(date: Date, edit rng: Rng) -> Date {
+  match rng.below(12) {
+    0..=5 => date
+    6..=8 => new_year(date.year + 1)
+    9 => days_after(new_year(date.year + 1), 1)
+    10 => days_after(new_year(date.year + 2), -1)
+    else => days_after(date, 1 + rng.below(60))
+  }
+}
+
+// Tells the same history with the lines shuffled, though those of one day keep their order. Where a
+// name only refers to a municipality, it may be in capitals.
+pub fn untidy(seed: u32, tidy: [Change]) -> List<Change> {
+  var rng = random.new(seed), left = copy tidy, dates = tidy.map(change => change.date)
+  rng.shuffle(edit dates)
+  dates.map(date => {
+    next = left.find_where(change => change.date == date) else panic("each date has its change")
+    respelled(left.remove(next), edit rng)
+  })
+}
+
+fn respelled(take change: Change, edit rng: Rng) -> Change {
+  for edit name in change.to {
+    is_reference = change.verb == "transfer" or change.from.has(name)
+    if is_reference and rng.below(4) == 0 { name = name.upper_ascii() }
+  }
+
+  for edit name in change.from {
+    if rng.below(4) == 0 { name = name.upper_ascii() }
+  }
+
+  change
 }

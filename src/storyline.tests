@@ -52,7 +52,7 @@ test "whatever the ranking, partners are side by side and brackets are whole" (
   a: Year,
   b: Year,
 ) {
-  for plot in plots.of(samples.text(samples.changes(seed, count)), a, b) {
+  for plot in plots.of(samples.register(seed, count), a, b) {
     story = tell(plot, shuffled(plot, seed))
     lines = plot.lineage.municipalities
     expect story.start.sorted() == as_founded(plot).filter(line => lines[line].is_original)

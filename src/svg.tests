@@ -5,8 +5,7 @@ test "each figure is on one shelf, and only a wide one makes a shelf wider" (
   seed: u32,
   count: EventCount,
 ) {
-  figures =
-    plots.of(samples.text(samples.changes(seed, count)), 1850, 1880).map(plot => Figure(plot))
+  figures = plots.of(samples.register(seed, count), 1850, 1880).map(plot => Figure(plot))
   widths = figures.map(figure => figure.width()).sorted()
   shelves = shelve(figures)
   expect shelves.flat_map(shelf => shelf.figures.map(figure => figure.width())).sorted() == widths
