@@ -1,3 +1,7 @@
+import random
+import ./model
+import ./samples { Change, EventCount, Slip }
+
 fn replayed(text: Str) -> History { replay(register.parse(text).entries) }
 
 // Describes each municipality by its names and its years.
@@ -85,4 +89,52 @@ test "a change takes effect at the start of its day" {
   expect not a.exists_on(day("1849-12-31")) and a.exists_on(day("1850-01-01"))
   expect a.exists_on(day("1899-12-31")) and not a.exists_on(day("1900-01-01"))
   expect a.name_on(day("1879-12-31")) == "A" and a.name_on(day("1880-01-01")) == "D"
+}
+
+fn expect_as_modeled(changes: [Change]) {
+  text = samples.text(changes)
+  canton = model.replay(changes) catch impossible {
+    entries = register.parse(text).entries
+    _ = replay(entries) catch refusal {
+      expect (refusal.line, refusal.name) == (impossible.line, impossible.name)
+      return
+    }
+
+    panic("an impossible register was accepted")
+  }
+
+  past = replayed(text)
+  expect past.events.map(event => (event.entry.line, event.from, event.to))
+    == canton.steps.map(step => (step.line, step.from, step.to))
+  expect past.municipalities == canton.places.map(place => Municipality {
+    founded: place.origin.date,
+    ended: place.ended,
+    names: place.names.map(((since, name)) => Name { since, text: name }),
+    is_original: place.origin.verb == "found",
+  })
+}
+
+test "replays or refuses a register as the model does" (seed: u32, count: EventCount) {
+  changes = samples.untidy(seed, samples.changes(seed, count))
+  expect refusal_of(samples.text(changes)) == "accepted"
+  expect_as_modeled(changes)
+
+  var rng = random.new(seed)
+  for slip in Slip.all {
+    expect_as_modeled(samples.with_slip(changes, slip, edit rng))
+  }
+}
+
+test "the samples' slips meet every kind of refusal" {
+  var outcomes = Set<Text>(), rng = random.new(1)
+  for seed in 0..100 {
+    changes = samples.changes(u32(seed), 12)
+    for slip in Slip.all {
+      _ = outcomes.add(refusal_of(samples.text(samples.with_slip(changes, slip, edit rng))))
+    }
+  }
+
+  for words in ["accepted", "no municipality is", "until", "ended on", "was renamed", "already"] {
+    expect outcomes.any(outcome => outcome.contains(words))
+  }
 }

@@ -104,3 +104,30 @@ fn respelled(take change: Change, edit rng: Rng) -> Change {
 
   change
 }
+
+// The mistakes that a clerk could make in copying a line.
+pub type Slip = left_out | repeated | moved | misdated | misnamed
+
+// After the slip each line is still well formed, but the history may be impossible.
+pub fn with_slip(take copied: List<Change>, slip: Slip, edit rng: Rng) -> List<Change> {
+  at = rng.below(copied.size)
+  other = copied[rng.below(copied.size)]
+  match slip {
+    :left_out => if copied.size > 1 { _ = copied.remove(at) }
+    :repeated => copied.insert(at, Change { ..other, date: copied[at].date, note: "again" })
+    :moved => {
+      change = copied.remove(at)
+      copied.insert(rng.below(copied.size + 1), change)
+    }
+    :misdated => copied[at].date = days_after(other.date, rng.below(3) - 1)
+    :misnamed => copied[at].misname(other.to[rng.below(other.to.size)], edit rng)
+  }
+
+  copied
+}
+
+fn Change.misname(edit self, name: Str, edit rng: Rng) {
+  if (@from + @to).any(party => party.equals_no_case_ascii(name)) { return }
+  at = rng.below(@from.size + @to.size)
+  if at < @from.size { @from[at] = name } else { @to[at - @from.size] = name }
+}
