@@ -78,6 +78,8 @@ pub fn Event.ending(self) -> List<Id> {
   if @entry.kind is :transfer { [] } else { @from.filter(id => not @to.has(id)) }
 }
 
+pub spec fn History.entries(self) -> [Entry] { @events.map(event => event.entry) }
+
 // The date of the first event.
 pub fn History.earliest(self) -> Date { @events[0].date() }
 
@@ -93,13 +95,23 @@ pub fn History.names_on(self, ids: [Id], date: Date) -> List<Text> {
   names
 }
 
-// Entries on the same day are replayed in the order in which they're written.
 pub fn replay(entries: [Entry]) -> History {
   require not entries.is_empty()
+
+  // Each entry becomes exactly one event.
+  claim if succeeds { is_permutation(result.entries(), entries) }
+
+  // They're in order of date, and those of one day are in the order in which they're written.
+  claim if succeeds {
+    result.entries().sorted((a, b) => a.date < b.date)
+      and keeps_ties(result.entries(), entries, (a, b) => a.date < b.date)
+  }
 
   in_order = entries.sorted_by(entry => entry.date)
   var history = History { latest: in_order[0].date }
   for at, entry in in_order {
+    invariant history.entries() == in_order[..at]
+
     history.apply(entry) catch refusal { fail with_hindsight(refusal, in_order[at + 1..]) }
   }
 
@@ -160,6 +172,7 @@ spec fn are_living(municipalities: [Municipality], ids: [Id]) -> Bool {
 
 fn History.apply(edit self, entry: Entry) {
   require @latest <= entry.date
+  claim if succeeds { @entries() == (old self).entries() + [entry] }
 
   from = @find_all(entry.line, entry.from)
   @latest = entry.date
