@@ -1,6 +1,9 @@
 // Replays a register's entries in order of date, and refuses any that couldn't have happened.
+part proofs/history
+
 import time { Date }
 import unicode
+import ./naming { bearer, has_named_parties, is_among }
 import ./register { Entry, name_key }
 
 // A municipality's position in `History.municipalities`.
@@ -36,6 +39,13 @@ pub type History {
   }
   claim every event in @events { event.entry.date <= @latest }
   claim every municipality in @municipalities { municipality.founded <= @latest }
+  claim every municipality in @municipalities { not municipality.names.is_empty() }
+  claim every _, id in @bearers { id < @municipalities.size }
+
+  // Each living municipality can be found by its name, so no two have the same one.
+  claim every id, municipality in @municipalities {
+    if municipality.ended is none { @bearers.get(name_key(municipality.last_name())) == id }
+  }
 
 pub spec fn are_within_span(municipalities: [Municipality], ids: [Id], date: Date) -> Bool {
   every id in ids {
@@ -107,10 +117,14 @@ pub fn replay(entries: [Entry]) -> History {
       and keeps_ties(result.entries(), entries, (a, b) => a.date < b.date)
   }
 
+  // Each event's parties are the municipalities that had its entry's names at that moment.
+  claim if succeeds { result.has_named_parties() }
+
   in_order = entries.sorted_by(entry => entry.date)
   var history = History { latest: in_order[0].date }
   for at, entry in in_order {
     invariant history.entries() == in_order[..at]
+    invariant history.has_true_index() and history.has_named_parties()
 
     history.apply(entry) catch refusal { fail with_hindsight(refusal, in_order[at + 1..]) }
   }
@@ -132,11 +146,17 @@ fn gives_name(entry: Entry, key: Str) -> Bool {
     and not entry.from.any(name => name_key(name) == key)
 }
 
+pub spec fn History.has_named_parties(self) -> Bool {
+  every at, event in @events { has_named_parties(event, @events[..at]) }
+}
+
 // Returns the municipality that has this name now, or why there's none.
 fn History.look_up(self, name: Str) -> Lookup {
   claim if result is :found(id) {
     id < @municipalities.size and @municipalities[id].ended is none
   }
+
+  claim @holder(name_key(name)) == if result is :found(id) { some(id) } else { none }
 
   key = name_key(name)
   id = @bearers.get(key) else return :missing(:unknown)
@@ -151,6 +171,10 @@ type Lookup = found(Id) | missing(Reason)
 fn History.find_all(self, line: Int, names: [Text]) -> List<Id> {
   claim if succeeds {
     result.size == names.size and are_living(@municipalities, result)
+  }
+
+  claim if succeeds {
+    every at, name in names { @holder(name_key(name)) == result[at] }
   }
 
   var ids = List<Id>()
@@ -172,7 +196,9 @@ spec fn are_living(municipalities: [Municipality], ids: [Id]) -> Bool {
 
 fn History.apply(edit self, entry: Entry) {
   require @latest <= entry.date
+  proved require @has_true_index() and @has_named_parties()
   claim if succeeds { @entries() == (old self).entries() + [entry] }
+  claim if succeeds { @has_true_index() and @has_named_parties() }
 
   from = @find_all(entry.line, entry.from)
   @latest = entry.date
@@ -183,11 +209,13 @@ fn History.apply(edit self, entry: Entry) {
   }
 
   @record(Event { entry, from, to })
+  proof index_stays_true(old self, @events[@events.size - 1], self)
 }
 
 // Returns which of `parties` has this name, if any. Nobody else may have it.
 fn History.party_called(self, line: Int, name: Str, parties: [Id]) -> Id? {
   claim if succeeds and result is some(id) { parties.has(id) }
+  claim if succeeds { result == @holder(name_key(name)) }
 
   :found(id) = @look_up(name) else return none
   if not parties.has(id) { fail Refusal { line, name, reason: :taken } }
@@ -195,6 +223,22 @@ fn History.party_called(self, line: Int, name: Str, parties: [Id]) -> Id? {
 }
 
 fn History.rename(edit self, entry: Entry, id: Id) -> List<Id> {
+  proved require entry.kind is :renaming and @holder(name_key(entry.from[0])) == id
+  claim @latest == old @latest and @events == old @events
+  claim if succeeds { result == [id] and are_living(@municipalities, result) }
+  claim if succeeds {
+    every key: Text {
+      @holder(key)
+        == if key == name_key(entry.to[0]) {
+          some(id)
+        } else if key == name_key(entry.from[0]) {
+          none
+        } else {
+          (old self).holder(key)
+        }
+    }
+  }
+
   name = entry.to[0]
   _ = @party_called(entry.line, name, [id])
   @municipalities[id].names.push(Name { since: entry.date, text: name })
@@ -208,9 +252,13 @@ fn History.successors(edit self, entry: Entry, parties: [Id]) -> List<Id> {
   claim @latest == old @latest
   claim are_living(@municipalities, parties)
   claim if succeeds { are_living(@municipalities, result) }
+  claim if succeeds { @has_successors(old self, entry.to, parties, result) }
 
   var ids = List<Id>()
-  for name in entry.to {
+  for at, name in entry.to {
+    invariant are_living(@municipalities, parties) and are_living(@municipalities, ids)
+    invariant @has_successors(old self, entry.to[..at], parties, ids)
+
     ids.push(@party_called(entry.line, name, parties) else @found(name, entry.kind is :founding))
   }
 
@@ -218,6 +266,11 @@ fn History.successors(edit self, entry: Entry, parties: [Id]) -> List<Id> {
 }
 
 fn History.found(edit self, name: Str, is_original: Bool) -> Id {
+  proved require @holder(name_key(name)) is none
+  claim every key: Text {
+    @holder(key) == if key == name_key(name) { some(result) } else { (old self).holder(key) }
+  }
+
   id = @municipalities.size
   names: List<Name> = [Name { since: @latest, text: name }]
   @municipalities.push(Municipality { founded: @latest, ended: none, names, is_original })
@@ -229,8 +282,21 @@ fn History.record(edit self, take event: Event) {
   // Even on the day of its end, a municipality that has ended takes part in nothing more.
   proved require are_living(@municipalities, event.from) and are_living(@municipalities, event.to)
   proved require event.entry.date == @latest
+  claim @events == old @events + [event]
+  claim every key: Text {
+    @holder(key)
+      == if (old self).holder(key) is some(id) and not ends(event, id) { some(id) } else { none }
+  }
 
   ending = event.ending()
   @events.push(event)
-  for id in ending { @municipalities[id].ended = @latest }
+  for at, id in ending {
+    invariant @municipalities.size == (old @municipalities).size
+    invariant every other, was in old @municipalities {
+      @municipalities[other]
+        == if ending[..at].has(other) { Municipality { ..was, ended: @latest } } else { was }
+    }
+
+    @municipalities[id].ended = @latest
+  }
 }
