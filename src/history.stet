@@ -3,7 +3,7 @@ part proofs/history
 
 import time { Date }
 import unicode
-import ./naming { bearer, has_named_parties, is_among }
+import ./naming { are_possible, bearer, has_named_parties, is_among, is_in_use, is_possible }
 import ./register { Entry, name_key }
 
 // A municipality's position in `History.municipalities`.
@@ -105,25 +105,32 @@ pub fn History.names_on(self, ids: [Id], date: Date) -> List<Text> {
   names
 }
 
+pub fn by_date(entries: [Entry]) -> List<Entry> {
+  claim is_permutation(result, entries) and result.sorted((a, b) => a.date < b.date)
+
+  // The entries of one day stay in the order in which they're written.
+  claim keeps_ties(result, entries, (a, b) => a.date < b.date)
+
+  entries.sorted_by(entry => entry.date)
+}
+
 pub fn replay(entries: [Entry]) -> History {
   require not entries.is_empty()
 
-  // Each entry becomes exactly one event.
-  claim if succeeds { is_permutation(result.entries(), entries) }
+  // The register is accepted if each entry is possible when its turn comes, and is otherwise
+  // refused.
+  claim succeeds == are_possible(by_date(entries))
 
-  // They're in order of date, and those of one day are in the order in which they're written.
-  claim if succeeds {
-    result.entries().sorted((a, b) => a.date < b.date)
-      and keeps_ties(result.entries(), entries, (a, b) => a.date < b.date)
-  }
+  // Each entry becomes exactly one event.
+  claim if succeeds { result.entries() == by_date(entries) }
 
   // Each event's parties are the municipalities that had its entry's names at that moment.
   claim if succeeds { result.has_named_parties() }
 
-  in_order = entries.sorted_by(entry => entry.date)
+  in_order = by_date(entries)
   var history = History { latest: in_order[0].date }
   for at, entry in in_order {
-    invariant history.entries() == in_order[..at]
+    invariant history.entries() == in_order[..at] and are_possible(in_order[..at])
     invariant history.has_true_index() and history.has_named_parties()
 
     history.apply(entry) catch refusal { fail with_hindsight(refusal, in_order[at + 1..]) }
@@ -169,6 +176,7 @@ fn History.look_up(self, name: Str) -> Lookup {
 type Lookup = found(Id) | missing(Reason)
 
 fn History.find_all(self, line: Int, names: [Text]) -> List<Id> {
+  claim succeeds == every name in names { @holder(name_key(name)) is not none }
   claim if succeeds {
     result.size == names.size and are_living(@municipalities, result)
   }
@@ -197,11 +205,18 @@ spec fn are_living(municipalities: [Municipality], ids: [Id]) -> Bool {
 fn History.apply(edit self, entry: Entry) {
   require @latest <= entry.date
   proved require @has_true_index() and @has_named_parties()
+  claim succeeds == is_possible(entry, (old self).entries())
   claim if succeeds { @entries() == (old self).entries() + [entry] }
   claim if succeeds { @has_true_index() and @has_named_parties() }
 
+  proof held_names_are_in_use(self)
   from = @find_all(entry.line, entry.from)
   @latest = entry.date
+  prove every key: Text { @holder(key) == (old self).holder(key) }
+  prove every key: Text {
+    is_among(key, entry.from) == (@holder(key) is some(id) and from.has(id))
+  }
+
   to = match entry.kind {
     :transfer => @find_all(entry.line, entry.to)
     :renaming => @rename(entry, from[0])
@@ -214,6 +229,7 @@ fn History.apply(edit self, entry: Entry) {
 
 // Returns which of `parties` has this name, if any. Nobody else may have it.
 fn History.party_called(self, line: Int, name: Str, parties: [Id]) -> Id? {
+  claim succeeds == @may_take(name, parties)
   claim if succeeds and result is some(id) { parties.has(id) }
   claim if succeeds { result == @holder(name_key(name)) }
 
@@ -225,6 +241,7 @@ fn History.party_called(self, line: Int, name: Str, parties: [Id]) -> Id? {
 fn History.rename(edit self, entry: Entry, id: Id) -> List<Id> {
   proved require entry.kind is :renaming and @holder(name_key(entry.from[0])) == id
   claim @latest == old @latest and @events == old @events
+  claim succeeds == (old self).may_take(entry.to[0], [id])
   claim if succeeds { result == [id] and are_living(@municipalities, result) }
   claim if succeeds {
     every key: Text {
@@ -252,12 +269,14 @@ fn History.successors(edit self, entry: Entry, parties: [Id]) -> List<Id> {
   claim @latest == old @latest
   claim are_living(@municipalities, parties)
   claim if succeeds { are_living(@municipalities, result) }
+  claim succeeds == (old self).may_take_all(entry.to, parties)
   claim if succeeds { @has_successors(old self, entry.to, parties, result) }
 
   var ids = List<Id>()
   for at, name in entry.to {
     invariant are_living(@municipalities, parties) and are_living(@municipalities, ids)
     invariant @has_successors(old self, entry.to[..at], parties, ids)
+    invariant (old self).may_take_all(entry.to[..at], parties)
 
     ids.push(@party_called(entry.line, name, parties) else @found(name, entry.kind is :founding))
   }

@@ -1,10 +1,37 @@
 // Says which municipality a name means at each point of a history, for history.stet's claims. It
 // works that out from the events alone, and so doesn't rely on the index that the replay keeps.
 import ./history { Event, Id }
-import ./register { name_key }
+import ./register { Entry, name_key }
 
 pub spec fn is_among(key: Str, names: [Text]) -> Bool {
   any name in names { name_key(name) == key }
+}
+
+// Whether any municipality's name has this key after these entries.
+pub spec fn is_in_use(entries: [Entry], key: Str) -> Bool {
+  last = entries.last() else return false
+  if last.kind is not :transfer {
+    if is_among(key, last.to) { return true }
+    if is_among(key, last.from) { return false }
+  }
+
+  is_in_use(entries[..entries.size - 1], key)
+}
+
+// An entry is possible if its parties exist, and each name that it gives is a party's or is free.
+pub spec fn is_possible(entry: Entry, earlier: [Entry]) -> Bool {
+  (every name in entry.from { is_in_use(earlier, name_key(name)) }) and every at, name in entry.to {
+    key = name_key(name)
+    if entry.kind is :transfer {
+      is_in_use(earlier, key)
+    } else {
+      is_among(key, entry.from) or not (is_in_use(earlier, key) or is_among(key, entry.to[..at]))
+    }
+  }
+}
+
+pub spec fn are_possible(entries: [Entry]) -> Bool {
+  every at, entry in entries { is_possible(entry, entries[..at]) }
 }
 
 // The municipality, if any, whose name has this key after these events. A name after an event's

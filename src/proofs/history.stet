@@ -14,6 +14,19 @@ spec fn History.has_true_index(self) -> Bool {
   every key: Text { @holder(key) == bearer(@events, key) }
 }
 
+// Whether the name is free, or belongs to one of the parties.
+spec fn History.may_take(self, name: Str, parties: [Id]) -> Bool {
+  if @holder(name_key(name)) is some(id) { parties.has(id) } else { true }
+}
+
+// The same for several names, of which a free one can only be taken once.
+spec fn History.may_take_all(self, names: [Text], parties: [Id]) -> Bool {
+  every at, name in names {
+    key = name_key(name)
+    if @holder(key) is some(id) { parties.has(id) } else { not is_among(key, names[..at]) }
+  }
+}
+
 spec fn ends(event: Event, id: Id) -> Bool {
   event.entry.kind is not :transfer and event.from.has(id) and not event.to.has(id)
 }
@@ -66,5 +79,25 @@ proof fn index_stays_true(before: History, event: Event, after: History) {
   prove every key: Text { after.holder(key) == bearer(after.events, key) } by {
     unfold bearer(after.events, key)
     cases entry.kind is :transfer, is_among(key, entry.to)
+  }
+}
+
+proof fn held_names_are_in_use(history: History) {
+  require history.has_true_index(), history.has_named_parties()
+  claim every key: Text {
+    is_in_use(history.entries(), key) == (history.holder(key) is not none)
+  } by {
+    borne_name_is_in_use(history.events, key)
+  }
+}
+
+proof fn borne_name_is_in_use(events: [Event], key: Str) {
+  require every event in events { event.to.size == event.entry.to.size }
+  claim is_in_use(events.map(event => event.entry), key) == (bearer(events, key) is not none)
+
+  if not events.is_empty() {
+    earlier = events[..events.size - 1]
+    prove events.map(event => event.entry)[..earlier.size] == earlier.map(event => event.entry)
+    borne_name_is_in_use(earlier, key)
   }
 }
