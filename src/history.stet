@@ -39,7 +39,10 @@ pub type History {
   }
   claim every event in @events { event.entry.date <= @latest }
   claim every municipality in @municipalities { municipality.founded <= @latest }
-  claim every municipality in @municipalities { not municipality.names.is_empty() }
+  claim every municipality in @municipalities {
+    if municipality.ended is some(ended) { ended <= @latest }
+  }
+  claim every municipality in @municipalities { are_in_order(municipality.names, @latest) }
   claim every _, id in @bearers { id < @municipalities.size }
 
   // Each living municipality can be found by its name, so no two have the same one.
@@ -52,6 +55,12 @@ pub spec fn are_within_span(municipalities: [Municipality], ids: [Id], date: Dat
     id < municipalities.size
       and municipalities[id].founded <= date
       and (if municipalities[id].ended is some(ended) { date <= ended })
+  }
+}
+
+spec fn are_in_order(names: [Name], latest: Date) -> Bool {
+  not names.is_empty() and every at, name in names {
+    name.since <= latest and every earlier in 0..at { names[earlier].since <= name.since }
   }
 }
 
@@ -127,11 +136,17 @@ pub fn replay(entries: [Entry]) -> History {
   // Each event's parties are the municipalities that had its entry's names at that moment.
   claim if succeeds { result.has_named_parties() }
 
+  // On any date, a municipality exists if the events so far have left it a name, and has that name.
+  claim if succeeds {
+    every date: Date { result.is_true_on(date) }
+  }
+
   in_order = by_date(entries)
   var history = History { latest: in_order[0].date }
   for at, entry in in_order {
     invariant history.entries() == in_order[..at] and are_possible(in_order[..at])
     invariant history.has_true_index() and history.has_named_parties()
+    invariant every date: Date { history.is_true_on(date) }
 
     history.apply(entry) catch refusal { fail with_hindsight(refusal, in_order[at + 1..]) }
   }
@@ -154,7 +169,23 @@ fn gives_name(entry: Entry, key: Str) -> Bool {
 }
 
 pub spec fn History.has_named_parties(self) -> Bool {
+  opaque
   every at, event in @events { has_named_parties(event, @events[..at]) }
+}
+
+pub spec fn History.is_true_on(self, date: Date) -> Bool {
+  opaque
+  so_far = @events.filter(event => event.entry.date <= date)
+  every id, municipality in @municipalities {
+    every key: Text {
+      municipality.is_called(key, date) == (bearer(so_far, key) == id)
+    }
+  }
+}
+
+spec fn Municipality.is_called(self, key: Str, date: Date) -> Bool {
+  opaque
+  @exists_on(date) and name_key(@name_on(date)) == key
 }
 
 // Returns the municipality that has this name now, or why there's none.
@@ -205,6 +236,11 @@ spec fn are_living(municipalities: [Municipality], ids: [Id]) -> Bool {
 fn History.apply(edit self, entry: Entry) {
   require @latest <= entry.date
   proved require @has_true_index() and @has_named_parties()
+  proved require every date: Date { @is_true_on(date) }
+  claim if succeeds {
+    every date: Date { @is_true_on(date) }
+  }
+
   claim succeeds == is_possible(entry, (old self).entries())
   claim if succeeds { @entries() == (old self).entries() + [entry] }
   claim if succeeds { @has_true_index() and @has_named_parties() }
@@ -223,8 +259,16 @@ fn History.apply(edit self, entry: Entry) {
     :founding | :merger | :division => @successors(entry, from)
   }
 
+  spec named = self
+  spec event = Event { entry, from, to }
+  prove has_named_parties(event, old @events)
   @record(Event { entry, from, to })
-  proof index_stays_true(old self, @events[@events.size - 1], self)
+  proof {
+    index_stays_true(old self, named, event, self)
+    parties_stay_named(old self, event, self)
+    past_is_kept_twice(old @municipalities, named.municipalities, @municipalities, @latest)
+    dates_stay_true(old self, event, self)
+  }
 }
 
 // Returns which of `parties` has this name, if any. Nobody else may have it.
@@ -239,9 +283,11 @@ fn History.party_called(self, line: Int, name: Str, parties: [Id]) -> Id? {
 }
 
 fn History.rename(edit self, entry: Entry, id: Id) -> List<Id> {
+  proved require entry.date == @latest
   proved require entry.kind is :renaming and @holder(name_key(entry.from[0])) == id
   claim @latest == old @latest and @events == old @events
   claim succeeds == (old self).may_take(entry.to[0], [id])
+  claim keeps_past(old @municipalities, @municipalities, @latest)
   claim if succeeds { result == [id] and are_living(@municipalities, result) }
   claim if succeeds {
     every key: Text {
@@ -270,12 +316,14 @@ fn History.successors(edit self, entry: Entry, parties: [Id]) -> List<Id> {
   claim are_living(@municipalities, parties)
   claim if succeeds { are_living(@municipalities, result) }
   claim succeeds == (old self).may_take_all(entry.to, parties)
+  claim keeps_past(old @municipalities, @municipalities, @latest)
   claim if succeeds { @has_successors(old self, entry.to, parties, result) }
 
   var ids = List<Id>()
   for at, name in entry.to {
     invariant are_living(@municipalities, parties) and are_living(@municipalities, ids)
     invariant @has_successors(old self, entry.to[..at], parties, ids)
+    invariant keeps_past(old @municipalities, @municipalities, @latest)
     invariant (old self).may_take_all(entry.to[..at], parties)
 
     ids.push(@party_called(entry.line, name, parties) else @found(name, entry.kind is :founding))
@@ -302,10 +350,8 @@ fn History.record(edit self, take event: Event) {
   proved require are_living(@municipalities, event.from) and are_living(@municipalities, event.to)
   proved require event.entry.date == @latest
   claim @events == old @events + [event]
-  claim every key: Text {
-    @holder(key)
-      == if (old self).holder(key) is some(id) and not ends(event, id) { some(id) } else { none }
-  }
+  claim keeps_past(old @municipalities, @municipalities, @latest)
+  claim @has_freed_names(old self, event)
 
   ending = event.ending()
   @events.push(event)
