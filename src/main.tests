@@ -1,5 +1,8 @@
 // These tests run the real main on a simulated machine.
+import random
 import server/scenarios { CommandResult, check_all_or_nothing, read_file, run_command }
+import ./model { Canton }
+import ./samples { EventCount }
 
 const valley = """
   1850-01-01 found Wil + Äsch + Egg
@@ -132,4 +135,73 @@ test "a damaged register is drawn or refused" (position: u16, new_byte: u8?) wit
 
 test "whatever fails, the saved file is the old one or the new one" with scenarios {
   with_tool(() => check_all_or_nothing("compare valley -o old"))
+}
+
+// A made-up register and a request about it. `shown` has the places that the answer should cover.
+data Question {
+  input: Text,
+  options: Text,
+  canton: Canton,
+  earlier: Date,
+  later: Date,
+  shown: List<Size>,
+}
+
+// Gives `--only` this many times.
+fn make_question(seed: u32, count: Int, only_count: Size) -> Question {
+  var rng = random.new(seed)
+  changes = samples.untidy(seed, samples.changes(seed, count))
+  canton = model.replay(changes)
+  (earlier, later) = samples.two_dates(changes, edit rng)
+  all_names = canton.places.flat_map(place => place.names.map(((_, name)) => name))
+  names = List.filled_by(only_count, _ => all_names[rng.below(all_names.size)])
+  only = names.map(name => " --only '{name.lower_ascii()}'").join("")
+
+  var shown = List<Size>()
+  for ids in canton.lineages() {
+    had = ids.flat_map(id => canton.places[id].names)
+    if names.is_empty() or had.any(((_, name)) => names.has(name)) { shown.extend(ids) }
+  }
+
+  options = "--from {earlier} --to {later}{only}"
+  Question { input: samples.text(changes), options, canton, earlier, later, shown }
+}
+
+fn Question.ask(self, command: Str) -> Text {
+  ended = run_command("{command} - {@options}", input: @input)
+  expect ended.exit_code == 0 and ended.stderr == ""
+  ended.stdout
+}
+
+fn Question.modeled_report(self) -> Text {
+  var lines = List<Text>()
+  for index, ids in @canton.brackets(@earlier, @later) {
+    if not ids.any(id => @shown.has(id)) { continue }
+
+    before = @canton.names_on(ids, @earlier).join(" + ")
+    lines.push("Bracket {index + 1}")
+    lines.push("  On {@earlier}: {if before == "" { "no municipality" } else { before }}")
+    for step in @canton.steps_between(@earlier, @later) {
+      if step.from.any(id => ids.has(id)) { lines.push("    {step.change.written()}") }
+    }
+
+    lines.push("  On {@later}: {@canton.names_on(ids, @later).join(" + ")}")
+    for place in @canton.newcomers(ids, @earlier, @later) {
+      founding = "{place.names[0].1} was founded on {place.origin.date}"
+      lines.push("  Not the same land: {founding}, on land that was in no municipality")
+    }
+
+    lines.push("")
+  }
+
+  lines.join("\n")
+}
+
+test "compare prints just what the model does" (seed: u32, count: EventCount) with scenarios {
+  with_tool(() => {
+    for only_count in 0..3 {
+      question = make_question(seed, count, only_count)
+      expect question.ask("compare") == question.modeled_report()
+    }
+  })
 }

@@ -61,3 +61,47 @@ fn Canton.apply(edit self, line: Int, change: Change) {
 
   @steps.push(Step { line, change, from, to })
 }
+
+// Returns none if it doesn't exist on that date.
+pub fn Place.name_on(self, date: Date) -> Text? {
+  if @ended is some(ended) and ended <= date { return none }
+  (try @names.last_where(((since, _)) => since <= date)).1
+}
+
+// In alphabetical order.
+pub fn Canton.names_on(self, ids: [Size], date: Date) -> List<Text> {
+  ids.filter_map(id => @places[id].name_on(date)).sorted_by(name => name.lower_ascii())
+}
+
+pub fn Canton.lineages(self) -> List<List<Size>> { tied_together(@places.size, @steps) }
+
+// The changes that move land or a name between the dates.
+pub fn Canton.steps_between(self, earlier: Date, later: Date) -> List<Step> {
+  @steps.filter(step => earlier < step.change.date <= later and step.change.verb != "found")
+}
+
+// Bracket 1 is the first.
+pub fn Canton.brackets(self, earlier: Date, later: Date) -> List<List<Size>> {
+  tied_together(@places.size, @steps_between(earlier, later))
+    .filter(ids => not @names_on(ids, later).is_empty())
+}
+
+// Those of `ids` that bring land from no municipality between the dates.
+pub fn Canton.newcomers(self, ids: [Size], earlier: Date, later: Date) -> List<Place> {
+  ids
+    .map(id => @places[id])
+    .filter(place => place.origin.verb == "found" and earlier < place.origin.date <= later)
+}
+
+// The groups that these steps pass land within, in order of their oldest members.
+fn tied_together(count: Size, steps: [Step]) -> List<List<Size>> {
+  var groups = List.filled_by(count, id => List.filled(1, Size(id)))
+  for step in steps.filter(step => step.change.verb != "found") {
+    parties = step.from + step.to
+    tied = groups.filter(group => group.any(id => parties.has(id)))
+    groups.retain(group => not tied.has(group))
+    groups.push(tied.flat_map(group => group).sorted())
+  }
+
+  groups.sorted()
+}

@@ -81,6 +81,15 @@ fn next_date(date: Date, edit rng: Rng) -> Date {
   }
 }
 
+// Two dates in order, each on or next to the day of a change, and neither before the first.
+pub fn two_dates(made: [Change], edit rng: Rng) -> (Date, Date) {
+  dates = List.filled_by(2, _ => {
+    max(days_after(made[rng.below(made.size)].date, rng.below(3) - 1), new_year(1850))
+  })
+
+  (min(dates[0], dates[1]), max(dates[0], dates[1]))
+}
+
 // Tells the same history with the lines shuffled, though those of one day keep their order. Where a
 // name only refers to a municipality, it may be in capitals.
 pub fn untidy(seed: u32, tidy: [Change]) -> List<Change> {
