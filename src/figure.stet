@@ -4,6 +4,7 @@ import unicode
 import ./history { Event }
 import ./lineages { Line }
 import ./placement { Placement }
+import ./register
 import ./storyline { Plot, Stage }
 import ./timeline { Phase, Slot, Timeline }
 import ./untangle
@@ -121,7 +122,8 @@ fn Figure.add_lines(self, edit shapes: Shapes, rows: Timeline) {
       newcomer = @plot.lineage.municipalities[line]
       at = Point { x: track.x, y: founded }
       name = newcomer.names[0].text
-      @add_name(edit shapes, line, at, newcomer.founded, name, "{newcomer.founded} found {name}")
+      remark = register.with_note("{newcomer.founded} found {name}", newcomer.note)
+      @add_name(edit shapes, line, at, newcomer.founded, name, remark)
     } else {
       top = bent_in else panic("any other track begins with a bend")
       shapes.stretches.push(Stretch { line, x: track.x, top, bottom })

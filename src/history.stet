@@ -18,6 +18,8 @@ pub data Municipality {
   names: List<Name>,
   // Whether it entered the register by `found`, and so with land that no other had.
   is_original: Bool,
+  // The note of the entry that founded it.
+  note: Text,
 }
 
 // An entry whose names have been looked up. Land passes from each of `from` to each of `to`, and a
@@ -326,13 +328,13 @@ fn History.successors(edit self, entry: Entry, parties: [Id]) -> List<Id> {
     invariant keeps_past(old @municipalities, @municipalities, @latest)
     invariant (old self).may_take_all(entry.to[..at], parties)
 
-    ids.push(@party_called(entry.line, name, parties) else @found(name, entry.kind is :founding))
+    ids.push(@party_called(entry.line, name, parties) else @found(name, entry))
   }
 
   ids
 }
 
-fn History.found(edit self, name: Str, is_original: Bool) -> Id {
+fn History.found(edit self, name: Str, entry: Entry) -> Id {
   proved require @holder(name_key(name)) is none
   claim every key: Text {
     @holder(key) == if key == name_key(name) { some(result) } else { (old self).holder(key) }
@@ -340,7 +342,15 @@ fn History.found(edit self, name: Str, is_original: Bool) -> Id {
 
   id = @municipalities.size
   names: List<Name> = [Name { since: @latest, text: name }]
-  @municipalities.push(Municipality { founded: @latest, ended: none, names, is_original })
+  is_original = entry.kind is :founding
+  @municipalities.push(Municipality {
+    founded: @latest,
+    ended: none,
+    names,
+    is_original,
+    note: entry.note,
+  })
+
   @bearers[name_key(name)] = id
   id
 }

@@ -111,6 +111,7 @@ fn expect_as_modeled(changes: [Change]) {
     ended: place.ended,
     names: place.names.map(((since, name)) => Name { since, text: name }),
     is_original: place.origin.verb == "found",
+    note: place.origin.note,
   })
 }
 

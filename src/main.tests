@@ -84,6 +84,15 @@ test "draws the lineages, with the brackets numbered as compare numbers them" wi
   })
 }
 
+test "pointing at a founded name shows the founding's note" with scenarios {
+  with_tool(() => {
+    drawing =
+      run_command("draw -", input: "1850-01-01 found A + B: by charter\n1850-01-01 found C").stdout
+    expect drawing.contains("<title>1850-01-01 found B: by charter</title>")
+    expect drawing.contains("<title>1850-01-01 found C</title>")
+  })
+}
+
 test "names, notes and the title can't become markup" with scenarios {
   input = "title: <b>&\n1850-01-01 found <b>\n1860-01-01 rename <b> -> \u{ffff}: </title><b>"
   with_tool(() => {

@@ -55,8 +55,11 @@ table has_right_counts(kind: Kind, from: Int, to: Int) -> Bool {
 // Writes the entry as a line of a register.
 pub fn Entry.written(self) -> Text {
   givers = if @from.is_empty() { "" } else { "{@from.join(" + ")} -> " }
-  note = if @note.is_empty() { "" } else { ": {@note}" }
-  "{@date} {@kind.verb} {givers}{@to.join(" + ")}{note}"
+  with_note("{@date} {@kind.verb} {givers}{@to.join(" + ")}", @note)
+}
+
+pub fn with_note(change: Str, note: Str) -> Text {
+  if note.is_empty() { change } else { "{change}: {note}" }
 }
 
 // Two spellings name the same municipality if they have the same key.
