@@ -3,6 +3,7 @@ import random
 import server/scenarios { CommandResult, check_all_or_nothing, read_file, run_command }
 import ./model { Canton }
 import ./samples { EventCount }
+import ./viewer { Page }
 
 const valley = """
   1850-01-01 found Wil + Äsch + Egg
@@ -182,19 +183,22 @@ fn Question.ask(self, command: Str) -> Text {
   ended.stdout
 }
 
+fn side_line(date: Date, names: [Text]) -> Text {
+  if names.is_empty() { "  On {date}: no municipality" } else { "  On {date}: {names.join(" + ")}" }
+}
+
 fn Question.modeled_report(self) -> Text {
   var lines = List<Text>()
   for index, ids in @canton.brackets(@earlier, @later) {
     if not ids.any(id => @shown.has(id)) { continue }
 
-    before = @canton.names_on(ids, @earlier).join(" + ")
     lines.push("Bracket {index + 1}")
-    lines.push("  On {@earlier}: {if before == "" { "no municipality" } else { before }}")
+    lines.push(side_line(@earlier, @canton.names_on(ids, @earlier)))
     for step in @canton.steps_between(@earlier, @later) {
       if step.from.any(id => ids.has(id)) { lines.push("    {step.change.written()}") }
     }
 
-    lines.push("  On {@later}: {@canton.names_on(ids, @later).join(" + ")}")
+    lines.push(side_line(@later, @canton.names_on(ids, @later)))
     for place in @canton.newcomers(ids, @earlier, @later) {
       founding = "{place.names[0].1} was founded on {place.origin.date}"
       lines.push("  Not the same land: {founding}, on land that was in no municipality")
@@ -211,6 +215,44 @@ test "compare prints just what the model does" (seed: u32, count: EventCount) wi
     for only_count in 0..3 {
       question = make_question(seed, count, only_count)
       expect question.ask("compare") == question.modeled_report()
+    }
+  })
+}
+
+// Writes each bracket of a picture as compare does, from the names that it encloses in the two
+// rows.
+fn brackets_seen(page: Page) -> Text {
+  var seen = List<(Int, Text)>()
+  for band in page.bands {
+    marks = band.drawings.flat_map(drawing => drawing.marks)
+    for bracket in band.drawings.flat_map(drawing => drawing.brackets) {
+      seen.push((bracket.number, "Bracket {bracket.number}"))
+      for row in band.rows.filter(row => row.is_compared) {
+        names = marks
+          .filter(mark => mark.area.touches(row.span) and mark.area.touches(bracket.area))
+          .filter_map(mark => mark.name)
+          .sorted_by(name => name.lower_ascii())
+        seen.push((bracket.number, side_line(row.date, names)))
+      }
+    }
+  }
+
+  seen.sorted_by(((number, _)) => number).map(((_, line)) => line).join("\n")
+}
+
+test "each bracket in the picture has the number and the names that compare gives it" (
+  seed: u32,
+  count: EventCount,
+) with scenarios {
+  set_time_limit(120s)
+  with_tool(() => {
+    for only_count in [0, 2] {
+      question = make_question(seed, count, only_count)
+      listing = question.ask("compare")
+      expect brackets_seen(viewer.view(question.ask("draw")))
+        == listing.lines()
+          .filter(line => line.starts_with("Bracket") or line.starts_with("  On"))
+          .join("\n")
     }
   })
 }

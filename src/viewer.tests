@@ -1,0 +1,254 @@
+// Reads a finished SVG back, as shapes at their places on the page. Nothing here calls the program,
+// and an element that it doesn't know fails the test, so nothing can be drawn unseen.
+import html
+import time { Date }
+
+pub data Point { x: Int, y: Int }
+pub data Area { left: Int, top: Int, right: Int, bottom: Int }
+
+// A dated row of the axis. Its date is written at `date_at`, and its line covers `span`.
+pub data Row { date: Date, is_compared: Bool, date_at: Point, span: Area }
+
+// `onward` is the dotted end of a line that's still going.
+pub type StrokeKind = straight | junction | crossing | onward
+pub data Stroke { kind: StrokeKind, from: Point, to: Point }
+
+// A name or, without one, a dot. `remark` is what pointing at it shows.
+pub data Mark { at: Point, area: Area, name: Text?, is_compared: Bool, remark: Text }
+
+pub data Arrow { from: Point, tip: Point, remark: Text }
+pub data Bracket { number: Int, area: Area, is_dashed: Bool }
+
+pub data Drawing {
+  strokes: List<Stroke> = [],
+  marks: List<Mark> = [],
+  arrows: List<Arrow> = [],
+  brackets: List<Bracket> = [],
+}
+
+// All that's written after one rule across the page, which is at `top`, and before the next.
+pub data Band { top: Int, rows: List<Row> = [], drawings: List<Drawing> = [] }
+
+pub data Page { width: Int, height: Int, heading: List<(Point, Text)> = [], bands: List<Band> = [] }
+
+pub fn area_around(points: [Point]) -> Area {
+  (xs, ys) = (points.map(point => point.x).sorted(), points.map(point => point.y).sorted())
+  Area { left: xs[0], top: ys[0], right: xs[xs.size - 1], bottom: ys[ys.size - 1] }
+}
+
+fn Area.corners(self) -> List<Point> {
+  [Point { x: @left, y: @top }, Point { x: @right, y: @bottom }]
+}
+
+pub fn Area.touches(self, other: Area) -> Bool {
+  @left <= other.right and other.left <= @right and @top <= other.bottom and other.top <= @bottom
+}
+
+pub fn Area.encloses(self, other: Area) -> Bool {
+  @left < other.left and other.right < @right and @top < other.top and other.bottom < @bottom
+}
+
+pub fn Stroke.area(self) -> Area { area_around([@from, @to]) }
+
+pub fn Drawing.area(self) -> Area {
+  var points = @strokes.flat_map(stroke => stroke.area().corners())
+  for mark in @marks { points.extend(mark.area.corners()) }
+  for arrow in @arrows { points.extend([arrow.from, arrow.tip]) }
+  for bracket in @brackets { points.extend(bracket.area.corners()) }
+  area_around(points)
+}
+
+pub fn view(source: Str) -> Page {
+  root = parse(source)
+  var page = Page { width: root.number("width"), height: root.number("height") }
+  expect root.tag.get("viewbox") == "0 0 {page.width} {page.height}"
+  for element in root.children {
+    match element.role() {
+      "title" | "style" | "rect.paper" => {}
+      "text.title" | "text.legend" => page.heading.push((element.point("x", "y"), element.text))
+      "line.rule" => page.bands.push(Band { top: element.number("y1") })
+      "g.day" | "g.compared" => page.bands[page.bands.size - 1].rows.push(read_row(element))
+      "g.lineage" => page.bands[page.bands.size - 1].drawings.push(read_drawing(element))
+      else => panic("the page has an unknown element")
+    }
+  }
+
+  page
+}
+
+fn read_row(group: Element) -> Row {
+  [text, line] = group.children else panic("a row is a date and a line")
+  Row {
+    date: Date.parse(text.text) else panic("a row has a date"),
+    is_compared: group.has_class("compared"),
+    date_at: text.point("x", "y"),
+    span: area_around([line.point("x1", "y1"), line.point("x2", "y2")]),
+  }
+}
+
+fn read_drawing(group: Element) -> Drawing {
+  pale_edges = group.children.filter(element => element.has_class("edge")).map(edge => edge.path())
+  var drawing = Drawing {}
+  for element in group.children {
+    match element.role() {
+      "path.edge" => {}
+      "path.line" => drawing.strokes.push(read_stroke(element, pale_edges))
+      "circle.dot" => drawing.marks.push(read_dot(element))
+      "g.name" => drawing.marks.push(read_name(element))
+      "g.transfer" => drawing.arrows.push(read_arrow(element))
+      "g.bracket" => drawing.brackets.push(read_bracket(element))
+      else => panic("a lineage has an unknown element")
+    }
+  }
+
+  drawing
+}
+
+fn read_stroke(element: Element, pale_edges: [List<Point>]) -> Stroke {
+  points = element.path()
+  kind: StrokeKind = if points.size == 2 {
+    expect points[0].x == points[1].x
+    if element.has_class("onward") { :onward } else { :straight }
+  } else {
+    if pale_edges.has(points) { :crossing } else { :junction }
+  }
+
+  stroke = Stroke { kind, from: points[0], to: points[points.size - 1] }
+  expect stroke.from.y < stroke.to.y and area_around(points) == stroke.area()
+  stroke
+}
+
+fn read_dot(circle: Element) -> Mark {
+  at = circle.point("cx", "cy")
+  Mark {
+    at,
+    area: area_around([at]),
+    name: none,
+    is_compared: false,
+    remark: circle.children[0].text,
+  }
+}
+
+fn read_name(group: Element) -> Mark {
+  [title, rect, text] = group.children else panic("a name is a remark, a plate and a text")
+  area = rect.rectangle()
+  at = Point { x: (area.left + area.right) / 2, y: (area.top + area.bottom) / 2 }
+  written = text.point("x", "y")
+  expect written.x == at.x and at.y < written.y < area.bottom
+  Mark { at, area, name: text.text, is_compared: group.has_class("held"), remark: title.text }
+}
+
+fn read_arrow(group: Element) -> Arrow {
+  [title, shaft, tail, head] = group.children else panic("an arrow has four parts")
+  (from, neck) = (shaft.point("x1", "y1"), shaft.point("x2", "y2"))
+  [tip, upper, lower] = head.path() else panic("an arrow's head is a triangle")
+  expect tail.point("cx", "cy") == from and neck.y == from.y and tip.y == from.y
+  expect area_around([tip, upper, lower]).touches(area_around([neck]))
+
+  // The head points away from the tail.
+  expect upper.x == lower.x and (upper.x - from.x).abs() < (tip.x - from.x).abs()
+  Arrow { from, tip, remark: title.text }
+}
+
+fn read_bracket(group: Element) -> Bracket {
+  [rect, outline, text] = group.children else panic("a bracket is a tint, an outline and a number")
+  area = rect.rectangle()
+  corners = outline.path()
+  expect area_around(corners) == area
+  expect corners.all(corner => corner.x == area.left or corner.x == area.right)
+  expect area.encloses(area_around([text.point("x", "y")]))
+  number = text.text.to_int() else panic("a bracket has a number")
+  Bracket { number, area, is_dashed: group.has_class("growing") }
+}
+
+// `shift` is how far it's moved to the right, by its own transform and those around it.
+data Element { tag: html.Tag, shift: Int, text: Text = "", children: List<Element> = [] }
+
+fn parse(source: Str) -> Element {
+  var open: List<Element> = [Element { tag: html.Tag { name: "" }, shift: 0 }]
+  for token in html.tokens(source) {
+    match token {
+      :start(tag) => {
+        open.push(Element { tag, shift: open[open.size - 1].shift + shift_of(tag) })
+        if tag.is_self_closing { close(edit open, tag.name) }
+      }
+      :end(name) => close(edit open, name)
+      :text(text) => open[open.size - 1].text.add(text)
+      :comment(_) => {}
+    }
+  }
+
+  expect open.size == 1 and open[0].children.map(root => root.role()) == ["svg"]
+  open[0].children[0]
+}
+
+fn close(edit open: List<Element>, name: Str) {
+  element = open.pop() else panic("an element is open")
+  expect element.tag.name == name
+  open[open.size - 1].children.push(element)
+}
+
+fn shift_of(tag: html.Tag) -> Int {
+  transform = tag.get("transform") else return 0
+  transform.trim_prefix("translate(").trim_suffix(")").to_int() else panic("it only moves sideways")
+}
+
+// Its tag and its first class, as in "path.line".
+fn Element.role(self) -> Text {
+  classes = @tag.get("class") else return @tag.name
+  "{@tag.name}.{classes.cut(' ').0}"
+}
+
+fn Element.has_class(self, name: Str) -> Bool { (@tag.get("class") else "").words().has(name) }
+
+fn Element.number(self, attribute: Str) -> Int {
+  @tag.get(attribute)?.to_int() else panic("the attribute is a whole number")
+}
+
+fn Element.point(self, x: Str, y: Str) -> Point { Point { x: @number(x) + @shift, y: @number(y) } }
+
+fn Element.rectangle(self) -> Area {
+  Point { x, y } = @point("x", "y")
+  Area { left: x, top: y, right: x + @number("width"), bottom: y + @number("height") }
+}
+
+// The points that a path goes through or bends toward.
+fn Element.path(self) -> List<Point> {
+  var points = List<Point>(), x = 0, y = 0
+  for (letter, numbers) in commands(@tag.get("d") else panic("a path has its data")) {
+    for step in numbers.chunks(2) {
+      match letter {
+        'M' | 'C' => {
+          x = step[0]
+          y = step[1]
+        }
+        'l' => {
+          x += step[0]
+          y += step[1]
+        }
+        'V' => y = step[0]
+        'v' => y += step[0]
+        'h' => x += step[0]
+        else => panic("a path has an unknown command")
+      }
+
+      points.push(Point { x: x + @shift, y })
+    }
+  }
+
+  points
+}
+
+// Splits "M1 2V3" into each letter and its numbers.
+fn commands(path: Str) -> List<(u8, List<Int>)> {
+  var found = List<(u8, List<Int>)>(), rest = path
+  while not rest.is_empty() {
+    end = 1 + (rest.bytes[1..].find_where(byte => byte.is_letter()) else (rest.size - 1))
+    found.push(
+      (rest[0], rest[1..end].words().map(word => word.to_int() else panic("it's a number")))
+    )
+    rest = rest[end..]
+  }
+
+  found
+}
