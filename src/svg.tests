@@ -1,5 +1,7 @@
+import random
 import ./plots
-import ./samples { EventCount }
+import ./samples { Change, EventCount, new_year }
+import ./viewer { Area, Band, Page }
 
 test "each figure is on one shelf, and only a wide one makes a shelf wider" (
   seed: u32,
@@ -14,4 +16,83 @@ test "each figure is on one shelf, and only a wide one makes a shelf wider" (
     expect shelf.width == shelf.figures.sum(figure => figure.width() + figure_gap) - figure_gap
     expect shelf.width <= max(shelf_width, widths[widths.size - 1])
   }
+}
+
+fn expect_axis_in_order(band: Band, period: Period) {
+  expect band.rows.map(row => row.date).is_sorted()
+  expect band.rows.filter(row => row.is_compared).map(row => row.date)
+    == [period.earlier, period.later]
+
+  var above = band.top
+  for row in band.rows {
+    y = row.span.top
+    expect above < y and row.span.bottom == y
+    expect row.date_at.x < row.span.left and y < row.date_at.y < y + label_height / 2
+    above = y + label_height
+  }
+}
+
+// A change's remark begins with its date, and a compared name's ends with it.
+fn expect_on_own_row(band: Band, at: viewer.Point, remark: Str, is_compared: Bool) {
+  [row] = band.rows.filter(row => row.span.touches(viewer.area_around([at])))
+    else panic("a mark lies on one row")
+  expect row.is_compared == is_compared
+  expect if is_compared {
+    remark.ends_with(" on {row.date}")
+  } else {
+    remark.starts_with("{row.date} ")
+  }
+}
+
+fn expect_apart(areas: [Area]) {
+  for at, area in areas { expect not areas[..at].any(other => other.touches(area)) }
+}
+
+fn expect_laid_out(page: Page, period: Period) {
+  expect page.heading.all(((at, _)) => at.y < page.bands[0].top)
+  for number, band in page.bands {
+    expect_axis_in_order(band, period)
+    expect_apart(band.drawings.map(drawing => drawing.area()))
+
+    bottom = page.bands.get(number + 1)?.top else page.height
+    room = Area { left: band.rows[0].span.left, top: band.top, right: page.width, bottom }
+    for drawing in band.drawings {
+      expect room.encloses(drawing.area())
+      expect_apart(drawing.marks.map(mark => mark.area))
+      expect_apart(drawing.brackets.map(one => one.area))
+      for mark in drawing.marks {
+        expect_on_own_row(band, mark.at, mark.remark, mark.is_compared)
+      }
+
+      for one in drawing.arrows { expect_on_own_row(band, one.from, one.remark, false) }
+    }
+  }
+}
+
+// Draws a register, checks all that can be seen in the picture, and returns that.
+fn checked_page(changes: [Change], period: Period) -> Page {
+  figures = plots.during(samples.text(changes), period).map(plot => Figure(plot))
+  page = viewer.view(picture("Canton", period, figures))
+  expect_laid_out(page, period)
+  page
+}
+
+test "the finished picture keeps the rules" (seed: u32, count: EventCount) {
+  set_time_limit(120s)
+  var rng = random.new(seed)
+  changes = samples.untidy(seed, samples.changes(seed, count))
+  (earlier, later) = samples.two_dates(changes, edit rng)
+  _ = checked_page(changes, Period { earlier, later })
+}
+
+test "a lineage that's wider than a shelf widens the page, and the others go below it" {
+  names = List.filled_by(60, n => "Village {n}")
+  changes = [
+    Change { date: new_year(1850), verb: "found", from: [], to: names, note: "census" },
+    Change { date: new_year(9999), verb: "merge", from: names[..25], to: ["Town"], note: "vote" },
+  ]
+  page =
+    checked_page(changes, Period { earlier: new_year(each(1850, 9999)), later: new_year(9999) })
+  expect page.width > 25 * label_width("Village 0")
+  expect page.bands.map(band => band.drawings.size) == [1, 17, 17, 1]
 }
