@@ -1,6 +1,8 @@
 import random
+import ./model
 import ./plots
 import ./samples { Change, EventCount, new_year }
+import ./tracing
 import ./viewer { Area, Band, Page }
 
 test "each figure is on one shelf, and only a wide one makes a shelf wider" (
@@ -74,6 +76,7 @@ fn checked_page(changes: [Change], period: Period) -> Page {
   figures = plots.during(samples.text(changes), period).map(plot => Figure(plot))
   page = viewer.view(picture("Canton", period, figures))
   expect_laid_out(page, period)
+  tracing.expect_shows(page, model.replay(changes), period.earlier, period.later)
   page
 }
 

@@ -1,0 +1,228 @@
+// Follows each line down a finished picture, as a reader would, and holds what it finds against the
+// model. Nothing here calls the program.
+import time { Date }
+import ./model { Canton, Place, Step }
+import ./viewer { Area, Band, Bracket, Drawing, Mark, Page, Point, Stroke, area_around }
+
+// One unbroken line from top to bottom, and the marks along it.
+data Thread { strokes: List<Stroke>, marks: List<Mark> }
+
+// A drawing whose threads have each been recognized as one of the model's places.
+data Tracing {
+  canton: read Canton,
+  band: read Band,
+  drawing: read Drawing,
+  threads: Map<Size, Thread>,
+}
+
+pub fn expect_shows(page: Page, canton: Canton, earlier: Date, later: Date) {
+  brackets = canton.brackets(earlier, later)
+  var lineages = List<List<Size>>(), numbers = List<Int>()
+  for band in page.bands {
+    for drawing in band.drawings {
+      tracing = Tracing { canton, band, drawing, threads: recognize(canton, threads_of(drawing)) }
+      for id, _ in tracing.threads {
+        tracing.expect_span(id)
+        tracing.expect_marks(id, [earlier, later])
+      }
+
+      tracing.expect_changes()
+      for bracket in drawing.brackets {
+        members = brackets[bracket.number - 1]
+        tracing.expect_enclosed(bracket, members)
+        expect bracket.is_dashed == not canton.newcomers(members, earlier, later).is_empty()
+        numbers.push(bracket.number)
+      }
+
+      lineages.push(tracing.threads.keys().sorted())
+    }
+  }
+
+  expect lineages.sorted() == canton.lineages()
+  expect numbers.sorted() == List.filled_by(brackets.size, index => index + 1)
+}
+
+fn threads_of(drawing: Drawing) -> List<Thread> {
+  var threads = List<Thread>()
+  for stroke in drawing.strokes.sorted_by(stroke => stroke.from.y) {
+    if stroke.kind is :junction { continue }
+    if edit threads.first_where(thread => thread.end() == stroke.from) is some(thread) {
+      thread.strokes.push(stroke)
+    } else {
+      threads.push(Thread { strokes: [stroke], marks: [] })
+    }
+  }
+
+  for mark in drawing.marks.sorted_by(mark => mark.at.y) {
+    edit thread = threads.first_where(thread => thread.x_at(mark.at.y) == mark.at.x)
+      else panic("a mark lies on a line")
+    thread.marks.push(mark)
+  }
+
+  threads
+}
+
+fn Thread.end(self) -> Point { @strokes[@strokes.size - 1].to }
+
+// Returns none unless it runs straight down at this height.
+fn Thread.x_at(self, y: Int) -> Int? {
+  @strokes.first_where(
+    stroke => stroke.kind is :straight and stroke.from.y <= y <= stroke.to.y
+  )?.from.x
+}
+
+fn Thread.point_at(self, y: Int) -> Point {
+  Point { x: @x_at(y) else panic("a party's line is there"), y }
+}
+
+// A place is known by the change that founded it and by its first name. If that's shown as a dot,
+// the name is in the next compared row.
+fn recognize(canton: Canton, threads: [Thread]) -> Map<Size, Thread> {
+  var known = Map<Size, Thread>()
+  for thread in threads {
+    first = thread.marks.first() else panic("a line begins with a mark")
+    named = if first.name is none {
+      thread.marks.filter(mark => mark.is_compared)[0]
+    } else {
+      first
+    }
+
+    id = canton.places.find_where(
+      place => named.name == place.names[0].1 and first.remark == first_remark(place)
+    ) else panic("a line belongs to a municipality")
+    expect not known.has(id)
+    known[id] = thread
+  }
+
+  known
+}
+
+// A founding may name many municipalities, and each one's remark names only itself.
+fn first_remark(place: Place) -> Text {
+  var change = copy place.origin
+  if change.verb == "found" { change.to = [place.names[0].1] }
+  change.written()
+}
+
+// The height at which a merger, a division or a renaming is marked.
+fn Tracing.level_of(self, step: Step) -> Int {
+  remark = step.change.written()
+  levels = Set.of(@drawing.marks.filter(mark => mark.remark == remark).map(mark => mark.at.y))
+  [level] = levels.keys() else panic("a change is marked in one row")
+  level
+}
+
+fn Tracing.next_level(self, y: Int) -> Int? {
+  @band.rows.first_where(row => y <= row.span.top)?.span.top
+}
+
+// Rule 2. The line reaches no row before its founding's, and stops just short of its end's.
+fn Tracing.expect_span(self, id: Size) {
+  thread = @threads[id]
+  expect @next_level(thread.strokes[0].from.y) == thread.marks[0].at.y
+
+  is_living = @canton.places[id].ended is none
+  expect thread.strokes.any(stroke => stroke.kind is :onward) == is_living
+  if is_living {
+    expect @next_level(thread.end().y) is none
+  } else {
+    last = @canton.steps.last_where(step => step.from.has(id)) else panic("a change ended it")
+    expect @next_level(thread.end().y) == @level_of(last)
+  }
+}
+
+// The line has a mark for each change that it comes out of, in order, and for each compared date.
+fn Tracing.expect_marks(self, id: Size, dates: [Date]) {
+  place = @canton.places[id]
+  marks = @threads[id].marks
+  expect marks.filter(mark => mark.is_compared).map(mark => (mark.name, mark.remark))
+    == dates.filter_map(
+      date => place.name_on(date).map(name => (some(copy name), "{name} on {date}"))
+    )
+
+  steps = @canton.steps.filter(step => step.to.has(id) and step.change.verb != "transfer")
+  changes = marks.filter(mark => not mark.is_compared)
+  expect changes.size == steps.size
+  for at, step in steps {
+    expect changes[at].remark == if at == 0 { first_remark(place) } else { step.change.written() }
+
+    (date, name) = (step.change.date, step.change.to[step.to.find(id) else panic("it's a party")])
+    is_new_name = at == 0 or step.change.verb == "rename"
+    is_shown_below = dates.has(date) and place.name_on(date) == name
+    if is_new_name and not is_shown_below {
+      expect changes[at].name == name
+    } else {
+      expect changes[at].name is none
+    }
+  }
+}
+
+// The junctions and the arrows link each change's parties, and no others.
+fn Tracing.expect_changes(self) {
+  steps = @canton.steps.filter(step => step.from.any(id => @threads.has(id)))
+  transfers = steps.filter(step => step.change.verb == "transfer")
+  expect @drawing.arrows.size == transfers.size
+  for step in transfers { @expect_arrow(step) }
+
+  var junction_count = 0
+  for step in steps.filter(step => step.change.verb == "merge" or step.change.verb == "divide") {
+    junction_count += @expect_junctions(step)
+  }
+
+  expect @drawing.strokes.count(stroke => stroke.kind is :junction) == junction_count
+}
+
+fn Tracing.expect_arrow(self, step: Step) {
+  remark = step.change.written()
+  arrow = @drawing.arrows.first_where(arrow => arrow.remark == remark)
+    else panic("a transfer has an arrow")
+  expect arrow.from == @threads[step.from[0]].point_at(arrow.from.y)
+
+  // The tip stops at the edge of the line's ink.
+  expect (arrow.tip.x - @threads[step.to[0]].point_at(arrow.tip.y).x).abs() <= 2
+}
+
+// Returns how many strokes the change is drawn with.
+fn Tracing.expect_junctions(self, step: Step) -> Int {
+  level = @level_of(step)
+  drawn = @drawing.strokes.filter(
+    stroke => stroke.kind is :junction and @next_level(stroke.to.y) == level
+  )
+  (top, bottom) = (drawn[0].from.y, drawn[0].to.y)
+
+  var expected = List<Stroke>()
+  for giver in step.from {
+    for taker in step.to.filter(taker => taker != giver) {
+      (from, to) = (@threads[giver].point_at(top), @threads[taker].point_at(bottom))
+      expected.push(Stroke { kind: :junction, from, to })
+    }
+  }
+
+  expect drawn.size == expected.size and Set.of(drawn) == Set.of(expected)
+
+  // Rule 6. No other line lies between the partners.
+  between = area_around(step.from.map(partner => @threads[partner].point_at(top)))
+  expect @places_touching(between) == step.from.sorted()
+  drawn.size
+}
+
+fn Tracing.places_touching(self, area: Area) -> List<Size> {
+  @threads.keys()
+    .filter(id => @threads[id].strokes.any(stroke => stroke.area().touches(area)))
+    .sorted()
+}
+
+// Rules 4 and 7. The bracket runs from one compared row to the other around just its own members,
+// and nothing crosses its sides.
+fn Tracing.expect_enclosed(self, bracket: Bracket, members: [Size]) {
+  area = bracket.area
+  rows = @band.rows.filter(row => row.span.touches(area))
+  expect rows.size >= 2 and rows[0].is_compared and rows[rows.size - 1].is_compared
+  expect @places_touching(area) == members
+  expect @drawing.marks.all(mark => area.encloses(mark.area) or not area.touches(mark.area))
+
+  for side in [Area { ..area, right: area.left }, Area { ..area, left: area.right }] {
+    expect not @drawing.strokes.any(stroke => stroke.area().touches(side))
+    expect not @drawing.arrows.any(arrow => area_around([arrow.from, arrow.tip]).touches(side))
+  }
+}
