@@ -67,9 +67,27 @@ pub fn name_key(name: Str) -> Text { unicode.name_key(single_spaced(name)) }
 
 fn single_spaced(text: Str) -> Text { unicode.words(text).join(" ") }
 
+fn lines_of(text: Str) -> List<Str> { text.trim_prefix("\u{feff}").lines() }
+
+// Whether there's one entry for each line that isn't blank, a comment or the title, in their order.
+spec fn are_entries_of(entries: [Entry], lines: [Str]) -> Bool {
+  (every at in 1..entries.size { entries[at - 1].line < entries[at].line })
+    and (every entry in entries { 1 <= entry.line <= lines.size })
+    and every index, written in lines {
+      content = single_spaced(written)
+      is_skipped = content.is_empty() or content.starts_with("#") or content.starts_with("title:")
+      is_skipped != any entry in entries { entry.line == index + 1 }
+    }
+}
+
 pub fn parse(text: Str) -> Register {
+  claim if succeeds { are_entries_of(result.entries, lines_of(text)) }
+
   var register = Register { title: none, entries: [] }
-  for index, written in text.trim_prefix("\u{feff}").lines() {
+  lines = lines_of(text)
+  for index, written in lines {
+    invariant are_entries_of(register.entries, lines[..index])
+
     line = index + 1
     content = single_spaced(written)
     if content.is_empty() or content.starts_with("#") { continue }
@@ -92,6 +110,8 @@ pub fn parse(text: Str) -> Register {
 
 // Reads a line such as "1893-01-01 merge A + B -> C: a note".
 fn parse_entry(line: Int, content: Str) -> Entry {
+  claim if succeeds { result.line == line }
+
   (change, note) = content.cut(':')
   (day, after_day) = change.cut(' ')
   date = Date.parse(day) else fail Mistake.bad_date(day)
