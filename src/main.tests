@@ -256,3 +256,28 @@ test "each bracket in the picture has the number and the names that compare give
     }
   })
 }
+
+test "the same request gives the same picture" (seed: u32, count: EventCount) with scenarios {
+  set_time_limit(120s)
+  question = make_question(seed, count, 0)
+  with_tool(() => { expect question.ask("draw") == question.ask("draw") })
+}
+
+// The samples' names are ASCII, so they only try its capitals.
+test "a name is found however its accent and spaces were typed" with scenarios {
+  input = "1850-01-01 found Rüti am See + Ruti am See\n1860-01-01 rename RU\u{308}TI  am See -> Au"
+  with_tool(() => {
+    expect run_command("compare - --only ' RÜTI am  see'", input: input) == CommandResult {
+      stdout: """
+        Bracket 1
+          On 1850-01-01: Rüti am See
+            1860-01-01 rename RU\u{308}TI am See -> Au
+          On 1860-01-01: Au
+
+        """,
+    }
+
+    expect run_command("compare -", input: "1850-01-01 found Rüti\n1860-01-01 found RU\u{308}TI")
+      == failure(1, "line 2: another municipality is already called RU\u{308}TI")
+  })
+}
