@@ -46,8 +46,6 @@ pub fn labels(count: Size, events: [Event]) -> List<Size> {
     invariant are_joined(events[..at], sets)
 
     for done, giver in event.from {
-      invariant is_forced(events, count, sets)
-      invariant are_joined(events[..at], sets)
       invariant every id in event.from[..done] { is_joined_to(id, event.to, sets) }
 
       for joined, taker in event.to {

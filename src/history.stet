@@ -366,7 +366,6 @@ fn History.record(edit self, take event: Event) {
   ending = event.ending()
   @events.push(event)
   for at, id in ending {
-    invariant @municipalities.size == (old @municipalities).size
     invariant every other, was in old @municipalities {
       @municipalities[other]
         == if ending[..at].has(other) { Municipality { ..was, ended: @latest } } else { was }

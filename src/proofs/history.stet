@@ -120,7 +120,6 @@ proof fn borne_name_is_in_use(events: [Event], key: Str) {
 
   if not events.is_empty() {
     earlier = events[..events.size - 1]
-    prove events.map(event => event.entry)[..earlier.size] == earlier.map(event => event.entry)
     borne_name_is_in_use(earlier, key)
   }
 }
@@ -170,19 +169,6 @@ proof fn dates_stay_true(before: History, event: Event, after: History) {
 proof fn present_is_true(history: History, date: Date) {
   require history.has_true_index(), history.latest <= date
   claim history.is_true_on(date)
-
-  prove history.events.filter(event => event.entry.date <= date) == history.events
-  prove every municipality in history.municipalities {
-    municipality.name_on(date) == municipality.last_name()
-  }
-
-  prove every id, municipality in history.municipalities {
-    every key: Text {
-      municipality.is_called(key, date) == (history.holder(key) == id)
-    }
-  }
-
-  unfold history.is_true_on(date)
 }
 
 proof fn past_stays_true(before: History, added: Event, after: History, date: Date) {
@@ -192,7 +178,6 @@ proof fn past_stays_true(before: History, added: Event, after: History, date: Da
   claim after.is_true_on(date)
 
   so_far = before.events.filter(event => event.entry.date <= date)
-  prove after.events.filter(event => event.entry.date <= date) == so_far
   prove every key: Text {
     if bearer(so_far, key) is some(id) { id < before.municipalities.size }
   } by {
@@ -206,13 +191,6 @@ proof fn past_stays_true(before: History, added: Event, after: History, date: Da
   } by {
     keeps_its_past(was, after.municipalities[id], after.latest, date)
   }
-
-  prove every id in before.municipalities.size..after.municipalities.size {
-    every key: Text { not after.municipalities[id].is_called(key, date) }
-  }
-
-  unfold before.is_true_on(date)
-  unfold after.is_true_on(date)
 }
 
 proof fn bearer_is_below(events: [Event], key: Str, count: Int) {
@@ -229,7 +207,4 @@ proof fn keeps_its_past(was: Municipality, now: Municipality, today: Date, date:
   require now.continues(was, today), date < today
   require are_in_order(now.names, today), not was.names.is_empty()
   claim every key: Text { now.is_called(key, date) == was.is_called(key, date) }
-
-  prove now.exists_on(date) == was.exists_on(date)
-  prove now.name_on(date) == was.name_on(date)
 }
