@@ -39,16 +39,41 @@ It's UTF-8 text, in a file or, with `-`, on standard input.
   merge it into the last.
 
 ## What's proved, and what's tested
-Proved, for every register that's accepted and any two dates:
+Proved of reading and replaying a register:
+- If its lines can be read, each becomes exactly one entry, unless it's blank, a comment or the
+  title.
+- Those entries, if there are any, are accepted exactly when each one in its turn has only parties
+  that exist, and gives no name that another municipality has.
+- Each entry then becomes exactly one event, in order of date, and within a day as they're written.
+- An event's parties are the municipalities that had those names at that moment. A result of a
+  founding, a merger or a division is the party of that name, or else a new municipality.
+- On any date, a municipality exists exactly if the events so far have left it a name, and it goes
+  by that name. No two have the same one.
 - No event is dated before the founding, or after the end, of a municipality that it involves.
+
+Proved for every register that's accepted, and any two dates:
 - Every municipality on either date is in exactly one bracket.
 - No merger, division or transfer between the dates moves land into or out of a bracket.
 - No bracket could be split without land crossing the new edge.
+- Every municipality is in exactly one lineage, no land ever passes between two lineages, and no
+  lineage could be split without that happening.
 
-Those are about the replayed history and the brackets that are found in it. The rest is only tested:
-- Reading the register, looking up names, which municipalities an event founds and ends, and that a
-  valid register is accepted. The brackets are also compared with a model that follows the land.
-- The text that's printed, and the picture: a line runs from its founding to its end, partners lie
-  side by side, unrelated histories are apart, and a bracket encloses just its own municipalities.
+The proofs are about runs that finish, and don't rule out a crash. They stop at the lists of each
+bracket's and each lineage's members. The rest is only tested:
+- **By examples:** reading the date, verb and names within a line, which spellings count as the same
+  name, the wording of refusals, the default dates and the exit codes. Saving is also tried with
+  simulated crashes and disk failures.
+- **Against a plain model** (src/model.tests), on made-up registers whose lines are shuffled and
+  whose names are reused:
+  - Which line and name are refused after a clerk's slip.
+  - All that `compare` prints, with and without `--only`, including which brackets gain land.
+  - That each bracket in the picture has the number and the names that `compare` gives it.
+  - The finished SVG, read back by its coordinates. Each line runs unbroken from its founding to its
+    end, each junction and arrow links its own parties, and partners lie side by side. Each name,
+    dot and arrow is on a row with its date. Lineages are apart, and on the page. A bracket encloses
+    just its own municipalities, and nothing crosses its sides.
+
+No test renders the picture. So its colors aren't checked, nor is the estimate of how wide a name is
+in the viewer's font.
 
 The order of the lines comes from a search, so it has few crossings but not always the fewest.
