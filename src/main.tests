@@ -132,6 +132,13 @@ test "a request that can't be met exits with 2, and lost output with 3" with sce
   })
 }
 
+test "a register that's piped in isn't overwritten" with scenarios {
+  with_tool(() => {
+    ended = run_command("draw - -o valley", input: valley)
+    expect read_file("valley") == valley and ended.exit_code == 2
+  })
+}
+
 // Changes one byte of a register, or cuts the register off there.
 test "a damaged register is drawn or refused" (position: u16, new_byte: u8?) with scenarios {
   var input = copy example
