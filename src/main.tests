@@ -1,6 +1,6 @@
 // These tests run the real main on a simulated machine.
 import random
-import server/scenarios { CommandResult, check_all_or_nothing, read_file, run_command }
+import server/scenarios { CommandResult, check_all_or_nothing, read_file, run_command, write_file }
 import ./model { Canton }
 import ./samples { EventCount }
 import ./viewer { Page }
@@ -136,6 +136,32 @@ test "a register that's piped in isn't overwritten" with scenarios {
   with_tool(() => {
     ended = run_command("draw - -o valley", input: valley)
     expect read_file("valley") == valley and ended.exit_code == 2
+  })
+}
+
+// The program can't see where piped text came from, and it may have been changed on the way.
+test "a run can replace an earlier output, but never a file that its register came from" (
+  seed: u32,
+  count: EventCount,
+) with scenarios {
+  set_time_limit(120s)
+  kept = samples.register(seed, count)
+  command = each("compare", "draw")
+  (operand, input) = match each(0..4) {
+    0 => ("kept", "")
+    1 => ("-", copy kept)
+    2 => ("-", "{kept}{valley}")
+    else => ("-", kept.replace("decree", "law").replace("\n", "\r\n"))
+  }
+
+  with_tool(() => {
+    write_file("kept", kept)
+    ended = run_command("{command} {operand} -o kept", input: input)
+    expect read_file("kept") == kept and ended.exit_code == 2
+
+    for _ in 0..2 {
+      expect run_command("{command} {operand} -o old", input: input) == CommandResult {}
+    }
   })
 }
 

@@ -31,6 +31,23 @@ expect_text saved 'On 1893-01-01: Wil'
 expect_exit 0 "$PROGRAM" draw register -o picture.svg
 expect_text picture.svg '1 lineage, 1 bracket'
 
+# However the register reaches the program, and by whatever name it's the output, it's kept.
+cp register copy
+ln register hard
+ln -s register soft
+for output in register hard soft; do
+  expect_exit 2 "$PROGRAM" draw register -o "$output"
+  expect_exit 2 "$PROGRAM" draw - -o "$output" < register
+  cat register | expect_exit 2 "$PROGRAM" draw - -o "$output"
+  cat register | expect_exit 2 "$PROGRAM" draw /dev/stdin -o "$output"
+  cmp register copy
+done
+
+# An output that's a stream is written without being read first.
+expect_exit 0 "$PROGRAM" compare register -o /dev/stdout
+cmp out saved
+"$PROGRAM" compare register -o /dev/stdout | cmp - saved
+
 echo '1900-01-01 rename Oberwil -> Au' >> register
 expect_exit 1 "$PROGRAM" compare register
 expect_text err 'line 3: Oberwil ended on 1893-01-01'
