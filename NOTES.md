@@ -24,7 +24,8 @@
   second municipality of that name.
 - Two municipalities can't have the same name at once. A name that's free again can be reused.
 - The whole register has to be valid, even the part after the later date.
-- A date before the register's first is refused, as is an output that would overwrite the register.
+- A date before the register's first is refused.
+- `-o` is refused if its file can be read as a register, whether or not it's the one in use.
 - A bracket has the same number in the text and the picture, with or without `--only`.
 - The same register and options always give the same picture.
 - A transfer's parties needn't be neighbors in the picture. Its arrow passes over any lines between.

@@ -74,12 +74,17 @@ fn choose_lineages(past: History, names: [Text]) -> List<Lineage> {
   chosen
 }
 
-fn refuse_overwriting(file: cli.FileOrDash, out: cli.File?) {
-  (some(input), some(output)) = (file.path(), out?.path()) else return
-  is_same = io.is_same_file(input, output) catch e { fail Failure.bad_request("{e}") }
-  if is_same {
-    fail Failure.bad_request("--out would overwrite the register")
-  }
+// Only a regular file is read, since reading a pipe or a terminal would wait for input.
+fn holds_register(path: Path) -> Bool {
+  if io.stat(path)?.kind != :file { return false }
+  records = register.parse(io.read(path).utf8_lossy()) catch register.BadLine(_) { return false }
+  not records.entries.is_empty()
+}
+
+// A register that's piped in could have come from any file, so this goes by what the output holds.
+fn refuse_overwriting(out: Path) {
+  is_register = holds_register(out) catch e { fail Failure.bad_request("{e}") }
+  if is_register { fail Failure.bad_request("--out would overwrite a register") }
 }
 
 fn run(command: Command) {
@@ -87,7 +92,7 @@ fn run(command: Command) {
     :draw(named, given) | :compare(named, given) => (named, given)
   }
 
-  refuse_overwriting(file, options.out)
+  if options.out is some(out) { refuse_overwriting(out.path()) }
   records = read_register(file)
   past = replay(records.entries)
   period = choose_period(past, options)

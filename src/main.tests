@@ -126,7 +126,7 @@ test "a request that can't be met exits with 2, and lost output with 3" with sce
     expect run_command("compare valley --to 1849-12-31")
       == failure(2, "the register begins on 1850-01-01")
     expect run_command("compare valley -o ./valley")
-      == failure(2, "--out would overwrite the register")
+      == failure(2, "--out would overwrite a register")
     expect run_command("compare valley --to 1900").exit_code == 2
     expect run_command("compare valley -o missing/out").exit_code == 3
   })
