@@ -29,6 +29,11 @@ test "a byte-order mark, CR LF, tabs and extra spaces make no difference" {
     == parse("1850-01-01 found La Tour")
 }
 
+test "a merger after a lone CR doesn't vanish into the note before it" {
+  expect mistake_in("1850-01-01 found A + B: census\r1900-01-01 merge A + B -> C\r")
+    == "1: the line has a line break that isn't LF or CR LF"
+}
+
 test "names match whatever their case, and however an accent was typed" {
   expect name_key("RU\u{308}TI  am See") == name_key("Rüti am See")
   expect name_key("Ruti") != name_key("Rüti")
