@@ -1,3 +1,5 @@
+import ./samples { EventCount }
+
 fn mistake_in(text: Str) -> Text {
   _ = parse(text) catch bad { return "{bad.line}: {bad.mistake.message()}" }
   "accepted"
@@ -32,6 +34,26 @@ test "a byte-order mark, CR LF, tabs and extra spaces make no difference" {
 test "a merger after a lone CR doesn't vanish into the note before it" {
   expect mistake_in("1850-01-01 found A + B: census\r1900-01-01 merge A + B -> C\r")
     == "1: the line has a line break that isn't LF or CR LF"
+}
+
+// Unicode's mandatory line breaks (UAX #14), apart from LF.
+const odd_breaks = ["\r", "\u{b}", "\u{c}", "\u{85}", "\u{2028}", "\u{2029}"]
+
+test "no line that an editor shows is read as part of the line before it" (
+  seed: u32,
+  count: EventCount,
+) {
+  text = "title: Au\n# The lake\n1850-01-01 found Egg\n{samples.register(seed, count)}"
+  lines = text.lines()
+  odd_break = odd_breaks[each(0..odd_breaks.size)]
+  for line in 1..lines.size {
+    (above, below) = (lines[..line].join("\n"), lines[line..].join("\n"))
+    expect mistake_in("{above}{odd_break}{below}")
+      == "{line}: the line has a line break that isn't LF or CR LF"
+
+    // At either end of a line it hides nothing.
+    expect parse("{above}{odd_break} \r\n {odd_break}{below}") == parse(text)
+  }
 }
 
 test "names match whatever their case, and however an accent was typed" {
