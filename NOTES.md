@@ -19,6 +19,7 @@
 
 ## Other rules
 - Names match whatever their case and spacing, and however an accent was typed. Accents count.
+- Lines end with LF or CR LF. Any other line break inside a line is refused, even in a comment.
 - A name can't contain `+`, `:` or `->`.
 - A merger or a division whose result has a party's name carries that party on. It doesn't found a
   second municipality of that name.

@@ -29,6 +29,7 @@ pub type Mistake =
   | bad_form(Kind)
   | named_twice(Text)
   | control_character
+  | odd_line_break
   | second_title
 
 pub data BadLine { line: Int, mistake: Mistake }
@@ -40,6 +41,7 @@ pub fn Mistake.message(self) -> Text {
     :bad_form(kind) => "expected the form \"{kind.form}\""
     :named_twice(name) => "{name} is named twice"
     :control_character => "the line has a control character"
+    :odd_line_break => "the line has a line break that isn't LF or CR LF"
     :second_title => "the register already has a title"
   }
 }
@@ -69,6 +71,12 @@ fn single_spaced(text: Str) -> Text { unicode.words(text).join(" ") }
 
 fn lines_of(text: Str) -> List<Str> { text.trim_prefix("\u{feff}").lines() }
 
+// An editor may show what follows one of these as a line of its own, so it can't pass for a space.
+fn has_inner_break(line: Str) -> Bool {
+  unicode.trim(line).chars
+    .any(c => c is '\r' | '\u{b}' | '\u{c}' | '\u{85}' | '\u{2028}' | '\u{2029}')
+}
+
 // Whether there's one entry for each line that isn't blank, a comment or the title, in their order.
 spec fn are_entries_of(entries: [Entry], lines: [Str]) -> Bool {
   (every at in 1..entries.size { entries[at - 1].line < entries[at].line })
@@ -89,6 +97,8 @@ pub fn parse(text: Str) -> Register {
     invariant are_entries_of(register.entries, lines[..index])
 
     line = index + 1
+    if has_inner_break(written) { fail BadLine { line, mistake: :odd_line_break } }
+
     content = single_spaced(written)
     if content.is_empty() or content.starts_with("#") { continue }
     if content.chars.any(c => unicode.category(c) is :control) {
