@@ -1,6 +1,8 @@
 // These tests run the real main on a simulated machine.
 import random
-import server/scenarios { CommandResult, check_all_or_nothing, read_file, run_command, write_file }
+import server/scenarios {
+  CommandResult, check_all_or_nothing, main_host, read_file, run_command, write_file,
+}
 import ./model { Canton }
 import ./samples { EventCount }
 import ./viewer { Page }
@@ -129,6 +131,13 @@ test "a request that can't be met exits with 2, and lost output with 3" with sce
       == failure(2, "--out would overwrite a register")
     expect run_command("compare valley --to 1900").exit_code == 2
     expect run_command("compare valley -o missing/out").exit_code == 3
+  })
+}
+
+test "an output that's denied exits with 3" with scenarios {
+  with_tool(() => {
+    main_host().edit_disk(disk => { disk.denied = ["old"] })
+    expect run_command("compare valley -o old").exit_code == 3
   })
 }
 
