@@ -189,6 +189,21 @@ test "whatever fails, the saved file is the old one or the new one" with scenari
   with_tool(() => check_all_or_nothing("compare valley -o old"))
 }
 
+// The register is piped in, so every call on the disk is for the output.
+test "whichever call on the output fails, it's saved or the exit code is 3" with scenarios {
+  failing_call = each(0..40)
+  with_tool(() => {
+    main_host().edit_disk(disk => { disk.failing_calls = [failing_call] })
+    ended = run_command("compare - -o old", input: valley)
+    if ended.stderr.is_empty() {
+      expect ended.exit_code == 0
+      expect read_file("old") == run_command("compare -", input: valley).stdout
+    } else {
+      expect ended.exit_code == 3 and ended.stderr.contains("can't write the output")
+    }
+  })
+}
+
 // A made-up register and a request about it. `shown` has the places that the answer should cover.
 data Question {
   input: Text,
