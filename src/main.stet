@@ -38,6 +38,10 @@ Options is cli.Cli {
 // The ways that a run can fail. Each one holds the message for the user.
 type Failure = refused(Text) | bad_request(Text) | write_failed(Text)
 
+fn cannot_write(error: io.Error) -> Failure {
+  :write_failed("can't write the output: {error.text()}")
+}
+
 fn read_register(file: cli.FileOrDash) -> register.Register {
   bytes = io.reader_or_stdin(file.path()).read_all() catch e { fail Failure.bad_request("{e}") }
   text = bytes.utf8() else fail Failure.refused("the register isn't UTF-8 text")
@@ -83,7 +87,7 @@ fn holds_register(path: Path) -> Bool {
 
 // A register that's piped in could have come from any file, so this goes by what the output holds.
 fn refuse_overwriting(out: Path) {
-  is_register = holds_register(out) catch e { fail Failure.bad_request("{e}") }
+  is_register = holds_register(out) catch e { fail cannot_write(e) }
   if is_register { fail Failure.bad_request("--out would overwrite a register") }
 }
 
@@ -106,9 +110,7 @@ fn run(command: Command) {
     }
   }
 
-  io.save_or_print(options.out?.path(), add => add(output)) catch e {
-    fail Failure.write_failed("can't write the output: {e.text()}")
-  }
+  io.save_or_print(options.out?.path(), add => add(output)) catch e { fail cannot_write(e) }
 }
 
 // Prints the message on standard error, with any control characters escaped, and returns the code.
