@@ -53,6 +53,7 @@ Proved of reading and replaying a register:
 
 Proved for every register that's accepted, and any two dates:
 - Every municipality on either date is in exactly one bracket.
+- No bracket has a municipality that had ended by the earlier date, or was founded after the later.
 - No merger, division or transfer between the dates moves land into or out of a bracket.
 - No bracket could be split without land crossing the new edge.
 - Every municipality is in exactly one lineage, no land ever passes between two lineages, and no

@@ -26,6 +26,15 @@ pub fn find(history: History, period: Period) -> Groups {
     }
   }
 
+  // No bracket has a municipality that had ended by the earlier date, or came after the later one.
+  claim every bracket in result.members {
+    every id in bracket {
+      history.municipalities.get(id) is some(member)
+        and member.founded <= period.later
+        and (if member.ended is some(ended) { period.earlier < ended })
+    }
+  }
+
   // No land crosses a bracket's edge between the dates.
   claim every event in history.events {
     if period.earlier < event.entry.date <= period.later {
