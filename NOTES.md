@@ -7,6 +7,14 @@
   lists of municipalities don't cover the same land.
 - **Does land that goes back where it came from part a bracket again?** No. The register has no
   maps, so a merger that's undone, or a field that's returned, may leave a different border.
+- **Should a `#` after an entry begin a comment, or be refused?** Today it's part of the name, so
+  `found A + B # the lake` founds "B # the lake".
+- **Should invisible characters count in a name?** They do, so "Oberwil" with a soft hyphen pasted
+  into it is another name than "Oberwil". They could be ignored or refused.
+- **In which language's order should `compare` list names?** An accented letter now comes after all
+  uses of the plain one, so Zürich follows Zuzwil.
+- **What should `compare --only` say of a lineage that begins after the later date?** It has no
+  bracket, so nothing is printed and the exit code is 0.
 
 ## Rules that must always hold
 1. No event involves a municipality before its founding or after its end. Such an event is refused.

@@ -64,6 +64,8 @@ bracket's and each lineage's members. The rest is only tested:
 - **By examples:** reading the date, verb and names within a line, which spellings count as the same
   name, the wording of refusals, the default dates and the exit codes. Saving is also tried with
   simulated crashes and disk failures.
+- **On made-up registers:** that no kind of line break hides an entry in the line before it, and
+  that `-o` doesn't overwrite a register, even one that's piped in.
 - **Against a plain model** (src/model.tests), on made-up registers whose lines are shuffled and
   whose names are reused:
   - Which line and name are refused after a clerk's slip.
