@@ -148,6 +148,29 @@ test "a register that's piped in isn't overwritten" with scenarios {
   })
 }
 
+test "a register with a typo isn't overwritten, but an earlier listing is" with scenarios {
+  with_tool(() => {
+    kept = "1850-01-01 found A\nBAD\n"
+    write_file("reg", kept)
+    expect run_command("draw - -o reg", input: "1850-01-01 found A\n")
+      == failure(2, "--out would overwrite a register")
+    expect read_file("reg") == kept
+
+    write_file("reg", "1850-01-01 found Au + Egg\n1900-01-01 merge Au + Egg -> Au\n")
+    write_file(
+      "out.txt",
+      """
+        Bracket 1
+          On 1850-01-01: Au + Egg
+            1900-01-01 merge Au + Egg -> Au
+          On 1900-01-01: Au
+
+        """,
+    )
+    expect run_command("compare reg -o out.txt") == CommandResult {}
+  })
+}
+
 // The program can't see where piped text came from, and it may have been changed on the way.
 test "a run can replace an earlier output, but never a file that its register came from" (
   seed: u32,
