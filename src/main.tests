@@ -1,7 +1,8 @@
 // These tests run the real main on a simulated machine.
 import random
 import server/scenarios {
-  CommandResult, check_all_or_nothing, main_host, read_file, run_command, write_file,
+  CommandResult, check_all_or_nothing, main_host, read_file, read_file_bytes, run_command,
+  write_file,
 }
 import ./model { Canton }
 import ./samples { EventCount }
@@ -194,6 +195,45 @@ test "a run can replace an earlier output, but never a file that its register ca
     for _ in 0..2 {
       expect run_command("{command} {operand} -o old", input: input) == CommandResult {}
     }
+  })
+}
+
+// One line begins as a founding does, and the rest of the file is any bytes at all.
+test "a file that has a founding is never replaced, whatever else it holds" (
+  seed: u32,
+  above: List<u8>,
+  below: List<u8>,
+) with scenarios {
+  set_time_limit(120s)
+  var rng = random.new(seed)
+  line_break = samples.one_of(["\n", "\r\n", "\r", "\u{c}", "\u{85}", "\u{2028}"], edit rng)
+  indent = samples.one_of(["", "  ", "\t", "\u{a0}", "\u{feff}", "\u{feff} "], edit rng)
+  gap = samples.one_of([" ", "  ", "\t", "\u{a0}"], edit rng)
+  rest = samples.one_of([" A", " A +", "\tA # B", ": census", "\n"], edit rng)
+  founding = "{indent}{samples.new_year(rng.below(10_000))}{gap}found{rest}"
+  command = samples.one_of(["compare", "draw"], edit rng)
+  with_tool(() => {
+    for kept in [concat([founding, below]), concat([above, line_break, founding, below])] {
+      write_file("kept", kept)
+      expect run_command("{command} valley -o kept")
+        == failure(2, "--out would overwrite a register")
+      expect read_file_bytes("kept") == kept
+    }
+  })
+}
+
+test "a file that only mentions a founding is replaced" with scenarios {
+  mention = each(
+    "# 1850-01-01 found A",
+    "On 1850-01-01 found A",
+    "1850-01-01 founded A",
+    "1850-01-01\nfound A",
+    "1850 found A",
+    "Bracket 1\n    1900-01-01 rename A -> B: 1850-01-01 found A",
+  )
+  with_tool(() => {
+    write_file("old", mention)
+    expect run_command("compare valley -o old") == CommandResult {}
   })
 }
 

@@ -13,6 +13,8 @@ pub data Change { date: Date, verb: Text, from: List<Text>, to: List<Text>, note
 // These differ in length, so that lines need different amounts of room.
 const stems = ["Au", "Wil", "Sankt Jost", "Oberdorf am Walensee"]
 
+pub fn one_of(choices: [Str], edit rng: Rng) -> Text { choices[rng.below(choices.size)] }
+
 pub fn new_year(year: Int) -> Date { Date.of(year, 1, 1) else panic("that's a year") }
 
 fn days_after(date: Date, days: Int) -> Date { date.plus_days(days) else panic("that's a date") }
