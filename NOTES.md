@@ -24,6 +24,7 @@
 5. No bracket could be split in two without breaking rule 4.
 6. Partners lie side by side before they join, and unrelated histories are drawn apart.
 7. A bracket in the picture encloses its own municipalities and no others.
+8. A file with a line that begins as a founding does is never replaced by the program's output.
 
 ## Other rules
 - Names match whatever their case and spacing, and however an accent was typed. Accents count.
@@ -34,7 +35,6 @@
 - Two municipalities can't have the same name at once. A name that's free again can be reused.
 - The whole register has to be valid, even the part after the later date.
 - A date before the register's first is refused.
-- `-o` is refused if its file can be read as a register, whether or not it's the one in use.
 - A bracket has the same number in the text and the picture, with or without `--only`.
 - The same register and options always give the same picture.
 - A transfer's parties needn't be neighbors in the picture. Its arrow passes over any lines between.

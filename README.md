@@ -19,6 +19,13 @@ around each smallest group that covers the same land on two dates.
 The exit code is 1 if the register is refused, 2 for a bad request, and 3 if the output can't be
 written.
 
+`-o` won't replace a register, whether or not it's the one in use. It's refused if any line of its
+file begins, after any spaces, with a date and the word `found`, or if the whole file can be read as a
+register. An earlier output can be replaced. So can these, which aren't protected:
+- A file that has a mistake and no such line, as when its only founding has a wrong date or verb.
+- A register in UTF-16.
+- A file that the shell empties, as `> FILE` does.
+
 ## The register
 It's UTF-8 text, in a file or, with `-`, on standard input.
 

@@ -81,7 +81,9 @@ fn choose_lineages(past: History, names: [Text]) -> List<Lineage> {
 // Only a regular file is read, since reading a pipe or a terminal would wait for input.
 fn holds_register(path: Path) -> Bool {
   if io.stat(path)?.kind != :file { return false }
-  records = register.parse(io.read(path).utf8_lossy()) catch register.BadLine(_) { return false }
+  text = io.read(path).utf8_lossy()
+  if register.has_founding(text) { return true }
+  records = register.parse(text) catch register.BadLine(_) { return false }
   not records.entries.is_empty()
 }
 

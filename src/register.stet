@@ -72,9 +72,25 @@ fn single_spaced(text: Str) -> Text { unicode.words(text).join(" ") }
 fn lines_of(text: Str) -> List<Str> { text.trim_prefix("\u{feff}").lines() }
 
 // An editor may show what follows one of these as a line of its own, so it can't pass for a space.
-fn has_inner_break(line: Str) -> Bool {
-  unicode.trim(line).chars
-    .any(c => c is '\r' | '\u{b}' | '\u{c}' | '\u{85}' | '\u{2028}' | '\u{2029}')
+fn is_line_break(c: Char) -> Bool {
+  c is '\n' | '\r' | '\u{b}' | '\u{c}' | '\u{85}' | '\u{2028}' | '\u{2029}'
+}
+
+fn has_inner_break(line: Str) -> Bool { unicode.trim(line).chars.any(is_line_break) }
+
+// Whether any line that an editor would show begins as a founding does, whatever else is wrong.
+pub fn has_founding(text: Str) -> Bool {
+  unicode.split_where(text, is_line_break)
+    .map(line => unicode.trim_where(line, c => c.is_space() or c == '\u{feff}'))
+    .any(line => kind_begun(line) == Kind.founding)
+}
+
+// Goes by the date and the verb alone.
+fn kind_begun(line: Str) -> Kind? {
+  (day, rest) = unicode.split_prefix_where(line, c => not c.is_space())
+  if Date.parse(day) is none { return none }
+  (verb, _) = unicode.split_prefix_where(unicode.trim(rest), unicode.is_letter)
+  Kind.all.first_where(kind => kind.verb == verb)
 }
 
 // Whether there's one entry for each line that isn't blank, a comment or the title, in their order.
