@@ -2,7 +2,7 @@
 import random
 import server/scenarios {
   CommandResult, check_all_or_nothing, main_host, read_file, read_file_bytes, run_command,
-  write_file,
+  start_command, write_file,
 }
 import ./model { Canton }
 import ./samples { EventCount }
@@ -234,6 +234,18 @@ test "a file that only mentions a founding is replaced" with scenarios {
   with_tool(() => {
     write_file("old", mention)
     expect run_command("compare valley -o old") == CommandResult {}
+  })
+}
+
+// As in `cat valley | tee old | lineage draw - -o old`.
+test "a register that's saved while the input arrives isn't overwritten" with scenarios {
+  with_tool(() => {
+    running = start_command("draw - -o old")
+    expect running.wait_for_exit(1s) is none
+    write_file("old", valley)
+    running.type_text(valley)
+    running.close_input()
+    expect running.wait_for_exit(1m) == 2 and read_file("old") == valley
   })
 }
 
