@@ -4,6 +4,7 @@ import server/scenarios {
   CommandResult, check_all_or_nothing, main_host, read_file, read_file_bytes, run_command,
   start_command, write_file,
 }
+import sim
 import ./model { Canton }
 import ./samples { EventCount }
 import ./viewer { Page }
@@ -246,6 +247,26 @@ test "a register that's saved while the input arrives isn't overwritten" with sc
     running.type_text(valley)
     running.close_input()
     expect running.wait_for_exit(1m) == 2 and read_file("old") == valley
+  })
+}
+
+// Before each file operation in turn, a new register becomes both the input and the output.
+test "a register that's there before the input has been read is never replaced" with scenarios {
+  operation = each(1..=40)
+  with_tool(() => {
+    listing = run_command("compare valley").stdout
+    newer = "1850-01-01 found Ulm"
+    (_, saved) = sim.pause_at_file_operation(
+      operation,
+      1m,
+      () => run_command("compare valley -o old"),
+      _ => for path in ["valley", "old"] { write_file(path, newer) },
+    )
+
+    if operation == 40 { expect saved is none }  // So no operation was left out.
+
+    // Only a run that had already read the old register may have been too late to see the new one.
+    expect read_file("old") == newer or read_file("old") == listing
   })
 }
 
