@@ -25,6 +25,7 @@ register. An earlier output can be replaced. So can these, which aren't protecte
 - A file that has a mistake and no such line, as when its only founding has a wrong date or verb.
 - A register in UTF-16.
 - A file that the shell empties, as `> FILE` does.
+- A register that another program saves there just as the output is being written.
 
 ## The register
 It's UTF-8 text, in a file or, with `-`, on standard input.

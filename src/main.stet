@@ -112,6 +112,8 @@ fn run(command: Command) {
     }
   }
 
+  // Reading and drawing can take long, and a register may have been saved there meanwhile.
+  if options.out is some(out) { refuse_overwriting(out.path()) }
   io.save_or_print(options.out?.path(), add => add(output)) catch e { fail cannot_write(e) }
 }
 
