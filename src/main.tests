@@ -120,6 +120,14 @@ test "a register that's refused exits with 1, and leaves the output alone" with 
   })
 }
 
+test "a comment after an entry is refused" with scenarios {
+  input = "1850-01-01 found Au + Egg\n1900-01-01 merge Au + Egg -> Au # by decree\n"
+  with_tool(() => {
+    expect run_command("compare -", input: input)
+      == failure(1, "line 2: a name can't contain #, and a comment needs a line of its own")
+  })
+}
+
 test "a request that can't be met exits with 2, and lost output with 3" with scenarios {
   with_tool(() => {
     expect run_command("compare x") == failure(2, `"x": no such file or folder`)
