@@ -1,3 +1,4 @@
+import random
 import ./samples { EventCount }
 
 fn mistake_in(text: Str) -> Text {
@@ -53,6 +54,28 @@ test "no line that an editor shows is read as part of the line before it" (
 
     // At either end of a line it hides nothing.
     expect parse("{above}{odd_break} \r\n {odd_break}{below}") == parse(text)
+  }
+}
+
+test "a # anywhere among an entry's names is refused as a comment, and in a note it's text" (
+  seed: u32,
+  count: EventCount,
+) {
+  var rng = random.new(seed)
+  for change in samples.changes(seed, count) {
+    written = change.written()
+    (start, end) =
+      ("{change.date} {change.verb} ".size, written.find(':') else panic("it has a note"))
+    comment =
+      samples.one_of(["#", " # by decree", " # see: page 3", " # A -> B", " # a + a +"], edit rng)
+    for at in [start, start + rng.below(end - start), end] {
+      expect mistake_in("# The lake\n{written[..at]}{comment}{written[at..]}")
+        == "2: a name can't contain #, and a comment needs a line of its own"
+    }
+
+    register = parse("title: Au{comment}\n{written}{comment}")
+    expect register.title == "Au{comment}"
+    expect register.entries.map(entry => entry.written()) == ["{written}{comment}"]
   }
 }
 
