@@ -20,9 +20,10 @@ The exit code is 1 if the register is refused, 2 for a bad request, and 3 if the
 written.
 
 `-o` won't replace a register, whether or not it's the one in use. It's refused if any line of its
-file begins, after any spaces, with a date and the word `found`, or if the whole file can be read as a
-register. An earlier output can be replaced. So can these, which aren't protected:
-- A file that has a mistake and no such line, as when its only founding has a wrong date or verb.
+file begins, after any spaces, with a date and the word `found`, or if all its lines begin with a date
+and a verb, apart from blank ones, comments and the title. An earlier output can be replaced. So can
+these, which aren't protected:
+- A file that has a line with a wrong date or verb, and no line that begins as a founding does.
 - A register in UTF-16.
 - A file that the shell empties, as `> FILE` does.
 - A register that another program saves there just as the output is being written.

@@ -80,11 +80,7 @@ fn choose_lineages(past: History, names: [Text]) -> List<Lineage> {
 
 // Only a regular file is read, since reading a pipe or a terminal would wait for input.
 fn holds_register(path: Path) -> Bool {
-  if io.stat(path)?.kind != :file { return false }
-  text = io.read(path).utf8_lossy()
-  if register.has_founding(text) { return true }
-  records = register.parse(text) catch register.BadLine(_) { return false }
-  not records.entries.is_empty()
+  io.stat(path)?.kind == :file and register.is_recognizable(io.read(path).utf8_lossy())
 }
 
 // A register that's piped in could have come from any file, so this goes by what the output holds.

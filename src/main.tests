@@ -231,6 +231,15 @@ test "a file that has a founding is never replaced, whatever else it holds" (
   })
 }
 
+test "a register without its foundings is kept, however its names are written" with scenarios {
+  result = each("C", "C # by decree", "\u{ad}", "")
+  kept = "title: Au\n# Later changes\n\n1900-01-01 merge A + B -> {result}\n"
+  with_tool(() => {
+    write_file("kept", kept)
+    expect run_command("compare valley -o kept").exit_code == 2 and read_file("kept") == kept
+  })
+}
+
 test "a file that only mentions a founding is replaced" with scenarios {
   mention = each(
     "# 1850-01-01 found A",

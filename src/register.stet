@@ -78,11 +78,14 @@ fn is_line_break(c: Char) -> Bool {
 
 fn has_inner_break(line: Str) -> Bool { unicode.trim(line).chars.any(is_line_break) }
 
-// Whether any line that an editor would show begins as a founding does, whatever else is wrong.
-pub fn has_founding(text: Str) -> Bool {
-  unicode.split_where(text, is_line_break)
+// Whether it has a founding, or has entries and nothing foreign to a register. It goes by how the
+// lines begin, so a register that `parse` refuses can still be recognized.
+pub fn is_recognizable(text: Str) -> Bool {
+  kinds = unicode.split_where(text, is_line_break)
     .map(line => unicode.trim_where(line, c => c.is_space() or c == '\u{feff}'))
-    .any(line => kind_begun(line) == Kind.founding)
+    .filter(line => not (line.is_empty() or line.starts_with("#") or line.starts_with("title:")))
+    .map(line => kind_begun(line))
+  kinds.has(Kind.founding) or (not kinds.is_empty() and kinds.all(kind => kind is not none))
 }
 
 // Goes by the date and the verb alone.
