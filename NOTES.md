@@ -7,8 +7,6 @@
   lists of municipalities don't cover the same land.
 - **Does land that goes back where it came from part a bracket again?** No. The register has no
   maps, so a merger that's undone, or a field that's returned, may leave a different border.
-- **Should a `#` after an entry begin a comment, or be refused?** Today it's part of the name, so
-  `found A + B # the lake` founds "B # the lake".
 - **Should invisible characters count in a name?** They do, so "Oberwil" with a soft hyphen pasted
   into it is another name than "Oberwil". They could be ignored or refused.
 - **In which language's order should `compare` list names?** An accented letter now comes after all
@@ -29,7 +27,7 @@
 ## Other rules
 - Names match whatever their case and spacing, and however an accent was typed. Accents count.
 - Lines end with LF or CR LF. Any other line break inside a line is refused, even in a comment.
-- A name can't contain `+`, `:` or `->`.
+- A name can't contain `+`, `:`, `->` or `#`. In a note or the title, `#` is ordinary text.
 - A merger or a division whose result has a party's name carries that party on. It doesn't found a
   second municipality of that name.
 - Two municipalities can't have the same name at once. A name that's free again can be reused.

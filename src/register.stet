@@ -28,6 +28,7 @@ pub type Mistake =
   | unknown_verb(Text)
   | bad_form(Kind)
   | named_twice(Text)
+  | comment_in_name
   | control_character
   | odd_line_break
   | second_title
@@ -40,6 +41,7 @@ pub fn Mistake.message(self) -> Text {
     :unknown_verb(word) => "expected found, merge, divide, rename or transfer, but found \"{word}\""
     :bad_form(kind) => "expected the form \"{kind.form}\""
     :named_twice(name) => "{name} is named twice"
+    :comment_in_name => "a name can't contain #, and a comment needs a line of its own"
     :control_character => "the line has a control character"
     :odd_line_break => "the line has a line break that isn't LF or CR LF"
     :second_title => "the register already has a title"
@@ -148,7 +150,10 @@ fn parse_entry(line: Int, content: Str) -> Entry {
   kind =
     Kind.all.first_where(each_kind => each_kind.verb == verb) else fail Mistake.unknown_verb(verb)
 
-  (from, to) = match (names else "").cut_text("->") {
+  parties = names else ""
+  if parties.has('#') { fail Mistake.comment_in_name }
+
+  (from, to) = match parties.cut_text("->") {
     (left, some(right)) => (parse_names(kind, left), parse_names(kind, right))
     (founded, none) => (List<Text>(), parse_names(kind, founded))
   }
