@@ -451,3 +451,25 @@ test "a name is found however its accent and spaces were typed" with scenarios {
       == failure(1, "line 2: another municipality is already called RU\u{308}TI")
   })
 }
+
+test "a pasted name matches itself" with scenarios {
+  input = """
+    title: District #4
+    1850-01-01 found Ober\u{ad}wil + \u{200e}Egg + Moos
+    1900-01-01 merge Oberwil + Egg \u{200b} -> Obe\u{feff}rwil\u{200f}: decree #12
+    """
+  with_tool(() => {
+    expect run_command("compare - --only E\u{2060}gg", input: input) == CommandResult {
+      stdout: """
+        Bracket 1
+          On 1850-01-01: Egg + Oberwil
+            1900-01-01 merge Oberwil + Egg -> Oberwil: decree #12
+          On 1900-01-01: Oberwil
+
+        """,
+    }
+
+    expect run_command("compare -", input: "1850-01-01 found Oberwil + Ober\u{ad}wil\n")
+      == failure(1, "line 1: Oberwil is named twice")
+  })
+}
