@@ -473,3 +473,68 @@ test "a pasted name matches itself" with scenarios {
       == failure(1, "line 1: Oberwil is named twice")
   })
 }
+
+const invisibles = ["\u{ad}", "\u{200b}", "\u{200e}", "\u{200f}", "\u{2060}", "\u{feff}"]
+
+// Adds invisible characters to an ASCII name, at its ends and inside it.
+fn pasted(name: Str, edit rng: random.Rng) -> Text {
+  var text = copy name
+  for at in [name.size, rng.below(name.size + 1), 0] {
+    if rng.below(2) == 0 { text.insert(at, samples.one_of(invisibles, edit rng)) }
+  }
+
+  text
+}
+
+// The slip makes some of the registers impossible, so refusals are compared too.
+test "adding invisible characters to names never changes an answer" (
+  seed: u32,
+  count: EventCount,
+  slip: samples.Slip?,
+) with scenarios {
+  set_time_limit(120s)
+  var rng = random.new(seed), typed = samples.changes(seed, count)
+  only = typed[rng.below(typed.size)].to[0]
+  if slip is some(made) { typed = samples.with_slip(typed, made, edit rng) }
+
+  copied = typed.map(change => samples.Change {
+    ..change,
+    from: change.from.map(name => pasted(name, edit rng)),
+    to: change.to.map(name => pasted(name, edit rng)),
+  })
+
+  with_tool(() => {
+    for command in ["compare", "draw"] {
+      expect run_command(
+        "{command} - --only '{pasted(only, edit rng)}'",
+        input: samples.text(copied),
+      ) == run_command("{command} - --only '{only}'", input: samples.text(typed))
+    }
+  })
+}
+
+// Each * stands for an invisible character.
+test "an invisible character hides no mistake, and adds no space" with scenarios {
+  invisible = invisibles[each(0..invisibles.size)]
+  cases = [
+    ("found *", "A"),
+    ("found B + * *", "A"),
+    ("rename A -> A*", "A"),
+    ("rename A -> B-*>C", "A"),
+    ("rename A -> * La * Tour *", "la * tour"),
+    ("rename A -> Ru*\u{308}ti", "Rü*ti"),
+    ("found B", "*"),
+    ("found B", "U*lm"),
+  ]
+  with_tool(() => {
+    for (change, only) in cases {
+      answers = [invisible, ""].map(
+        mark => run_command(
+          "compare - --only '{only.replace("*", mark)}'",
+          input: "1850-01-01 found A\n1900-01-01 {change.replace("*", mark)}",
+        )
+      )
+      expect answers[0] == answers[1]
+    }
+  })
+}
