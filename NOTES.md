@@ -7,8 +7,6 @@
   lists of municipalities don't cover the same land.
 - **Does land that goes back where it came from part a bracket again?** No. The register has no
   maps, so a merger that's undone, or a field that's returned, may leave a different border.
-- **Should invisible characters count in a name?** They do, so "Oberwil" with a soft hyphen pasted
-  into it is another name than "Oberwil". They could be ignored or refused.
 - **In which language's order should `compare` list names?** An accented letter now comes after all
   uses of the plain one, so Zürich follows Zuzwil.
 - **What should `compare --only` say of a lineage that begins after the later date?** It has no
@@ -23,9 +21,12 @@
 6. Partners lie side by side before they join, and unrelated histories are drawn apart.
 7. A bracket in the picture encloses its own municipalities and no others.
 8. A file with a line that begins as a founding does is never replaced by the program's output.
+9. Adding U+00AD, U+200B, U+200E, U+200F, U+2060 or U+FEFF to a name never changes an answer.
 
 ## Other rules
 - Names match whatever their case and spacing, and however an accent was typed. Accents count.
+- Rule 9's six characters are dropped from names, in the register and in `--only`, so a name that has
+  nothing else is a missing name. Notes and the title keep them, and other invisible characters count.
 - Lines end with LF or CR LF. Any other line break inside a line is refused, even in a comment.
 - A name can't contain `+`, `:`, `->` or `#`. In a note or the title, `#` is ordinary text.
 - A merger or a division whose result has a party's name carries that party on. It doesn't found a

@@ -98,7 +98,8 @@ fn run(command: Command) {
   records = read_register(file)
   past = replay(records.entries)
   period = choose_period(past, options)
-  shown = choose_lineages(past, options.only)
+  only = options.only.map(name => register.without_invisibles(name))
+  shown = choose_lineages(past, only)
   found = brackets.find(past, period)
   output = match command {
     :compare(_, _) => report.text(past, shown, period, found)

@@ -216,7 +216,7 @@ test "a file that has a founding is never replaced, whatever else it holds" (
   set_time_limit(120s)
   var rng = random.new(seed)
   line_break = samples.one_of(["\n", "\r\n", "\r", "\u{c}", "\u{85}", "\u{2028}"], edit rng)
-  indent = samples.one_of(["", "  ", "\t", "\u{a0}", "\u{feff}", "\u{feff} "], edit rng)
+  indent = samples.one_of(["", "  ", "\t", "\u{a0}", "\u{feff}", "\u{200e} "], edit rng)
   gap = samples.one_of([" ", "  ", "\t", "\u{a0}"], edit rng)
   rest = samples.one_of([" A", " A +", "\tA # B", ": census", "\n"], edit rng)
   founding = "{indent}{samples.new_year(rng.below(10_000))}{gap}found{rest}"

@@ -69,6 +69,13 @@ pub fn with_note(change: Str, note: Str) -> Text {
 // Two spellings name the same municipality if they have the same key.
 pub fn name_key(name: Str) -> Text { unicode.name_key(single_spaced(name)) }
 
+// Text that's copied from elsewhere often has these, and they're no part of a name.
+fn is_invisible(c: Char) -> Bool {
+  c is '\u{ad}' | '\u{200b}' | '\u{200e}' | '\u{200f}' | '\u{2060}' | '\u{feff}'
+}
+
+pub fn without_invisibles(text: Str) -> Text { unicode.split_where(text, is_invisible).join("") }
+
 fn single_spaced(text: Str) -> Text { unicode.words(text).join(" ") }
 
 fn lines_of(text: Str) -> List<Str> { text.trim_prefix("\u{feff}").lines() }
@@ -84,7 +91,7 @@ fn has_inner_break(line: Str) -> Bool { unicode.trim(line).chars.any(is_line_bre
 // lines begin, so a register that `parse` refuses can still be recognized.
 pub fn is_recognizable(text: Str) -> Bool {
   kinds = unicode.split_where(text, is_line_break)
-    .map(line => unicode.trim_where(line, c => c.is_space() or c == '\u{feff}'))
+    .map(line => unicode.trim_where(line, c => c.is_space() or is_invisible(c)))
     .filter(line => not (line.is_empty() or line.starts_with("#") or line.starts_with("title:")))
     .map(line => kind_begun(line))
   kinds.has(Kind.founding) or (not kinds.is_empty() and kinds.all(kind => kind is not none))
@@ -150,7 +157,7 @@ fn parse_entry(line: Int, content: Str) -> Entry {
   kind =
     Kind.all.first_where(each_kind => each_kind.verb == verb) else fail Mistake.unknown_verb(verb)
 
-  parties = names else ""
+  parties = without_invisibles(names else "")
   if parties.has('#') { fail Mistake.comment_in_name }
 
   (from, to) = match parties.cut_text("->") {
@@ -167,7 +174,7 @@ fn parse_entry(line: Int, content: Str) -> Entry {
 fn parse_names(kind: Kind, list: Str) -> List<Text> {
   var names = List<Text>(), keys = Set<Text>()
   for part in list.split('+') {
-    name = part.trim()
+    name = single_spaced(part)
     if name.is_empty() or name.contains("->") { fail Mistake.bad_form(kind) }
     if not keys.add(name_key(name)) { fail Mistake.named_twice(name) }
     names.push(name)
