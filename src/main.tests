@@ -61,6 +61,20 @@ test "--only finds a lineage by any name that it has had, and keeps its numbers"
   })
 }
 
+test "compare refuses a name whose lineage begins after the later date" with scenarios {
+  input = "1850-01-01 found A\n1900-01-01 found B\n1950-01-01 rename B -> C\n"
+  with_tool(() => {
+    expect run_command("compare - --only B --to 1860-01-01", input: input)
+      == failure(2, "no lineage with the name B begins until 1900-01-01, which is after --to")
+    expect run_command("compare - --only A --only C --to 1860-01-01", input: input)
+      == failure(2, "no lineage with the name C begins until 1900-01-01, which is after --to")
+    expect run_command("compare - --only C --to 1900-01-01", input: input).exit_code == 0
+
+    drawing = run_command("draw - --only B --to 1860-01-01", input: input).stdout
+    expect drawing.contains("1 lineage, 0 brackets") and drawing.contains(">B</text>")
+  })
+}
+
 test "a bracket that gains land from no municipality says so" with scenarios {
   input = "1850-01-01 found A\n1860-01-01 found B\n1870-01-01 merge A + B -> A"
   with_tool(() => {
