@@ -338,6 +338,7 @@ data Question {
   canton: Canton,
   earlier: Date,
   later: Date,
+  only: List<Text>,
   shown: List<Size>,
 }
 
@@ -349,7 +350,7 @@ fn make_question(seed: u32, count: Int, only_count: Size) -> Question {
   (earlier, later) = samples.two_dates(changes, edit rng)
   all_names = canton.places.flat_map(place => place.names.map(((_, name)) => name))
   names = List.filled_by(only_count, _ => all_names[rng.below(all_names.size)])
-  only = names.map(name => " --only '{name.lower_ascii()}'").join("")
+  only = names.map(name => name.lower_ascii())
 
   var shown = List<Size>()
   for ids in canton.lineages() {
@@ -357,14 +358,21 @@ fn make_question(seed: u32, count: Int, only_count: Size) -> Question {
     if names.is_empty() or had.any(((_, name)) => names.has(name)) { shown.extend(ids) }
   }
 
-  options = "--from {earlier} --to {later}{only}"
-  Question { input: samples.text(changes), options, canton, earlier, later, shown }
+  options = "--from {earlier} --to {later}{only.map(name => " --only '{name}'").join("")}"
+  Question { input: samples.text(changes), options, canton, earlier, later, only, shown }
 }
 
 fn Question.ask(self, command: Str) -> Text {
   ended = run_command("{command} - {@options}", input: @input)
   expect ended.exit_code == 0 and ended.stderr == ""
   ended.stdout
+}
+
+// How compare refuses these names, if it does.
+fn modeled_refusal(canton: Canton, only: [Text], later: Date) -> CommandResult? {
+  name = try only.first_where(name => later < canton.beginning_of(name))
+  date = canton.beginning_of(name)
+  failure(2, "no lineage with the name {name} begins until {date}, which is after --to")
 }
 
 fn side_line(date: Date, names: [Text]) -> Text {
@@ -398,7 +406,32 @@ test "compare prints just what the model does" (seed: u32, count: EventCount) wi
   with_tool(() => {
     for only_count in 0..3 {
       question = make_question(seed, count, only_count)
-      expect question.ask("compare") == question.modeled_report()
+      expected = modeled_refusal(question.canton, question.only, question.later)
+        else CommandResult { stdout: question.modeled_report() }
+      expect run_command("compare - {question.options}", input: question.input) == expected
+    }
+  })
+}
+
+// With these verbs many lineages begin late, and names pass from one lineage to another.
+test "every name gets a bracket, or is refused with the date when it could" (
+  seed: u32,
+  count: EventCount,
+) with scenarios {
+  set_time_limit(120s)
+  var rng = random.new(seed)
+  changes = samples.changes(seed, count, ["found", "found", "rename", "rename", "merge"])
+  canton = model.replay(changes)
+  with_tool(() => {
+    for change in changes.last_items(6) {
+      (later, _) = samples.two_dates(changes, edit rng)
+      name = change.to[0]
+      ended = run_command("compare - --only '{name}' --to {later}", input: samples.text(changes))
+      if modeled_refusal(canton, [name], later) is some(refusal) {
+        expect ended == refusal
+      } else {
+        expect ended.exit_code == 0 and ended.stdout.starts_with("Bracket ")
+      }
     }
   })
 }
@@ -432,7 +465,10 @@ test "each bracket in the picture has the number and the names that compare give
   with_tool(() => {
     for only_count in [0, 2] {
       question = make_question(seed, count, only_count)
-      listing = question.ask("compare")
+
+      // A picture is drawn even where compare refuses.
+      is_refused = modeled_refusal(question.canton, question.only, question.later) is not none
+      listing = if is_refused { question.modeled_report() } else { question.ask("compare") }
       expect brackets_seen(viewer.view(question.ask("draw")))
         == listing.lines()
           .filter(line => line.starts_with("Bracket") or line.starts_with("  On"))

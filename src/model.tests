@@ -75,6 +75,14 @@ pub fn Canton.names_on(self, ids: [Size], date: Date) -> List<Text> {
 
 pub fn Canton.lineages(self) -> List<List<Size>> { tied_together(@places.size, @steps) }
 
+// The date on which the first of the lineages that have ever had this name begins.
+pub fn Canton.beginning_of(self, name: Str) -> Date {
+  @lineages()
+    .filter(ids => ids.any(id => @places[id].names.any(((_, had)) => is_same_name(had, name))))
+    .flat_map(ids => ids.map(id => @places[id].origin.date))
+    .min() else panic("a municipality has had the name")
+}
+
 // The changes that move land or a name between the dates.
 pub fn Canton.steps_between(self, earlier: Date, later: Date) -> List<Step> {
   @steps.filter(step => earlier < step.change.date <= later and step.change.verb != "found")
