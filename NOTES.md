@@ -9,8 +9,6 @@
   maps, so a merger that's undone, or a field that's returned, may leave a different border.
 - **In which language's order should `compare` list names?** An accented letter now comes after all
   uses of the plain one, so Zürich follows Zuzwil.
-- **What should `compare --only` say of a lineage that begins after the later date?** It has no
-  bracket, so nothing is printed and the exit code is 0.
 
 ## Rules that must always hold
 1. No event involves a municipality before its founding or after its end. Such an event is refused.
@@ -34,6 +32,8 @@
 - Two municipalities can't have the same name at once. A name that's free again can be reused.
 - The whole register has to be valid, even the part after the later date.
 - A date before the register's first is refused.
+- `compare` refuses an `--only` name whose lineages all begin after the later date, even beside other
+  names, and says when the first begins. `draw` draws them without a bracket.
 - A bracket has the same number in the text and the picture, with or without `--only`.
 - The same register and options always give the same picture.
 - A transfer's parties needn't be neighbors in the picture. Its arrow passes over any lines between.

@@ -1,4 +1,5 @@
 // Separates a history into lineages, which have never exchanged land with each other.
+import time { Date }
 import ./groups { keeps_land }
 import ./history { Event, History, Id, Municipality }
 import ./register { name_key }
@@ -13,6 +14,7 @@ pub data Lineage {
   events: List<Event> = [],
 }
 
+// The lineages are in the order in which they begin.
 pub fn separate(history: History) -> List<Lineage> {
   // Every municipality is in exactly one lineage.
   claim every id in 0..history.municipalities.size {
@@ -75,3 +77,6 @@ pub fn Lineage.has_name(self, name: Str) -> Bool {
   key = name_key(name)
   @municipalities.any(municipality => municipality.names.any(had => name_key(had.text) == key))
 }
+
+// Its municipalities are in the order of their founding.
+pub fn Lineage.beginning(self) -> Date { @municipalities[0].founded }

@@ -78,6 +78,18 @@ fn choose_lineages(past: History, names: [Text]) -> List<Lineage> {
   chosen
 }
 
+// A lineage that begins after the later date has no bracket, so compare would say nothing of it.
+fn refuse_late_names(shown: [Lineage], names: [Text], period: Period) {
+  for name in names {
+    first = shown.first_where(lineage => lineage.has_name(name)) else panic("the name was found")
+    if period.later < first.beginning() {
+      fail Failure.bad_request(
+        "no lineage with the name {name} begins until {first.beginning()}, which is after --to"
+      )
+    }
+  }
+}
+
 // Only a regular file is read, since reading a pipe or a terminal would wait for input.
 fn holds_register(path: Path) -> Bool {
   io.stat(path)?.kind == :file and register.is_recognizable(io.read(path).utf8_lossy())
@@ -102,7 +114,10 @@ fn run(command: Command) {
   shown = choose_lineages(past, only)
   found = brackets.find(past, period)
   output = match command {
-    :compare(_, _) => report.text(past, shown, period, found)
+    :compare(_, _) => {
+      refuse_late_names(shown, only, period)
+      report.text(past, shown, period, found)
+    }
     :draw(_, _) => {
       figures = shown.map(lineage => Figure(Plot(lineage, period, found)))
       svg.picture(records.title else "Municipal lineages", period, figures)

@@ -78,9 +78,10 @@ pub fn Canton.lineages(self) -> List<List<Size>> { tied_together(@places.size, @
 // The date on which the first of the lineages that have ever had this name begins.
 pub fn Canton.beginning_of(self, name: Str) -> Date {
   @lineages()
-    .filter(ids => ids.any(id => @places[id].names.any(((_, had)) => is_same_name(had, name))))
-    .flat_map(ids => ids.map(id => @places[id].origin.date))
-    .min() else panic("a municipality has had the name")
+      .filter(ids => ids.any(id => @places[id].names.any(((_, had)) => is_same_name(had, name))))
+      .flat_map(ids => ids.map(id => @places[id].origin.date))
+      .min()
+    else panic("a municipality has had the name")
 }
 
 // The changes that move land or a name between the dates.
