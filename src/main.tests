@@ -588,3 +588,20 @@ test "an invisible character hides no mistake, and adds no space" with scenarios
     }
   })
 }
+
+test "names are listed as if they had no accents, and a change as it was written" with scenarios {
+  some_names = "Zuzwil + Zürich + Zug + Écublens + Eysins + Echallens"
+  names = "{some_names} + Ägerten + Azmoos + Aarau + Rüti + Ruti + Ruswil + Ruz"
+  input = "1850-01-01 found {names}\n1900-01-01 merge {names} -> Alle\n"
+  with_tool(() => {
+    expect run_command("compare -", input: input) == CommandResult {
+      stdout: """
+        Bracket 1
+          On 1850-01-01: Aarau + Ägerten + Azmoos + Echallens + Écublens + Eysins + Ruswil + Ruti + Rüti + Ruz + Zug + Zürich + Zuzwil
+            1900-01-01 merge {names} -> Alle
+          On 1900-01-01: Alle
+
+        """,
+    }
+  })
+}
