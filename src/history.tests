@@ -139,3 +139,34 @@ test "the samples' slips meet every kind of refusal" {
     expect outcomes.any(outcome => outcome.contains(words))
   }
 }
+
+// Ways to type a letter, with the small letter that it's made from and the accents on that.
+table Letter       | typed: Str | plain: Str | accents: Str {
+  hyphen           | "-"        | "-"        | ""
+  a                | "a"        | "a"        | ""
+  capital_a_umlaut | "Ä"        | "a"        | "\u{308}"
+  c_cedilla        | "ç"        | "c"        | "\u{327}"
+  capital_e        | "E"        | "e"        | ""
+  e_acute          | "é"        | "e"        | "\u{301}"
+  e_two_accents    | "ệ"        | "e"        | "\u{323}\u{302}"
+  u                | "u"        | "u"        | ""
+  u_umlaut         | "ü"        | "u"        | "\u{308}"
+  u_then_umlaut    | "u\u{308}" | "u"        | "\u{308}"
+  z                | "z"        | "z"        | ""
+  alpha            | "α"        | "α"        | ""
+  alpha_acute      | "ά"        | "α"        | "\u{301}"
+}
+
+test "names are in the order of their plain letters, and accents only break ties" (seed: u32) {
+  var rng = random.new(seed), names = Map<(Text, Text), Text>()
+  for _ in 0..100 {
+    letters = List.filled_by(1 + rng.below(3), _ => Letter.all[rng.below(Letter.all.size)])
+    plain = letters.map(letter => letter.plain).join("")
+    accented = letters.map(letter => "{letter.plain}{letter.accents}").join("")
+    names[(plain, accented)] = letters.map(letter => letter.typed).join("")
+  }
+
+  past = replayed("1850-01-01 found {names.values().join(" + ")}")
+  expect past.names_on(List.filled_by(names.size, id => Id(id)), past.latest)
+    == names.keys().sorted().map(key => names[key])
+}
