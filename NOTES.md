@@ -1,14 +1,7 @@
 # Notes
 
 ## Open questions about the spec
-- **Can a municipality be founded after the register begins?** Its land then comes from no
-  municipality, so nothing on an earlier date covers it. Such a founding is accepted. That land
-  counts as part of its bracket from the first date on, and the bracket is marked, because its two
-  lists of municipalities don't cover the same land.
-- **Does land that goes back where it came from part a bracket again?** No. The register has no
-  maps, so a merger that's undone, or a field that's returned, may leave a different border.
-- **In which language's order should `compare` list names?** An accented letter now comes after all
-  uses of the plain one, so Zürich follows Zuzwil.
+None.
 
 ## Rules that must always hold
 1. No event involves a municipality before its founding or after its end. Such an event is refused.
@@ -31,9 +24,14 @@
   second municipality of that name.
 - Two municipalities can't have the same name at once. A name that's free again can be reused.
 - The whole register has to be valid, even the part after the later date.
+- A municipality can be founded after the register begins. Its land counts as part of its bracket from
+  the first date on, and the bracket is marked, because its two lists don't cover the same land.
+- Land that goes back where it came from still ties its bracket, since the border may have changed.
 - A date before the register's first is refused.
 - `compare` refuses an `--only` name whose lineages all begin after the later date, even beside other
   names, and says when the first begins. `draw` draws them without a bracket.
+- After "On DATE:", names are in Unicode's order, ignoring case and accents: Zug, Zürich, Zuzwil. Accents
+  only break ties, so Ruti comes before Rüti. Letters such as ø, ł and æ are their own, and follow z.
 - A bracket has the same number in the text and the picture, with or without `--only`.
 - The same register and options always give the same picture.
 - A transfer's parties needn't be neighbors in the picture. Its arrow passes over any lines between.

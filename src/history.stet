@@ -112,8 +112,19 @@ pub fn History.names_on(self, ids: [Id], date: Date) -> List<Text> {
     if municipality.exists_on(date) { names.push(municipality.name_on(date)) }
   }
 
-  names.sort_by(name => unicode.nfd(name_key(name)))
+  names.sort_by(name => listing_key(name))
   names
+}
+
+// Accents only decide between names that are otherwise the same.
+fn listing_key(name: Str) -> (Text, Text) {
+  accented = unicode.nfd(name_key(name))
+  (unicode.split_where(accented, is_accent).join(""), accented)
+}
+
+// A mark that belongs to one script, such as a Hindi vowel sign, is part of the spelling.
+fn is_accent(c: Char) -> Bool {
+  unicode.category(c) is :nonspacing_mark and unicode.script(c) is :inherited
 }
 
 pub fn by_date(entries: [Entry]) -> List<Entry> {
