@@ -13,6 +13,7 @@ None.
 7. A bracket in the picture encloses its own municipalities and no others.
 8. A file with a line that begins as a founding does is never replaced by the program's output.
 9. Adding U+00AD, U+200B, U+200E, U+200F, U+2060 or U+FEFF to a name never changes an answer.
+10. Every line, arrow, bracket and name in the picture can be seen.
 
 ## Other rules
 - Names match whatever their case and spacing, and however an accent was typed. Accents count.

@@ -84,8 +84,12 @@ bracket's and each lineage's members. The rest is only tested:
     end, each junction and arrow links its own parties, and partners lie side by side. Each name,
     dot and arrow is on a row with its date. Lineages are apart, and on the page. A bracket encloses
     just its own municipalities, and nothing crosses its sides.
+- **By the picture's own style sheet** (src/paint.tests), on the example and on made-up registers: that
+  each line, arrow, bracket and name is painted, with a contrast of at least 2 to 1 to what's behind it.
+- **In Chromium** (test/seen.sh, which is skipped without it), on two pictures: that each of those
+  shows in the pixels, as does every letter.
 
-No test renders the picture. So its colors aren't checked, nor is the estimate of how wide a name is
-in the viewer's font.
+How wide a name is in the viewer's font is an estimate, so a long run of very wide letters, such as
+ÆÆÆÆÆÆÆÆ, can spill off its plate.
 
 The order of the lines comes from a search, so it has few crossings but not always the fewest.

@@ -6,6 +6,7 @@ import server/scenarios {
 }
 import sim
 import ./model { Canton }
+import ./paint
 import ./samples { EventCount }
 import ./viewer { Page }
 
@@ -16,6 +17,7 @@ const valley = """
   """
 
 const example: [u8] = embed "../examples/talberg.txt"
+const tangle: [u8] = embed "../test/tangle.txt"
 
 fn with_tool(scene: fn()) {
   scenarios.run(main, autostart: false, files: [("valley", valley), ("old", "an old file")], scene)
@@ -100,6 +102,35 @@ test "draws the lineages, with the brackets numbered as compare numbers them" wi
 
     part = run_command("draw valley --only Egg").stdout
     expect part.contains(">2</text>") and not part.contains("Wil")
+  })
+}
+
+test "a saved picture shows its lines, its arrow, its bracket and every name" with scenarios {
+  input = """
+    1850-01-01 found Au + Egg + Moos
+    1880-01-01 transfer Moos -> Egg
+    1900-01-01 merge Au + Egg -> Auegg
+    """
+  with_tool(() => {
+    expect run_command("draw - -o out.svg", input: input) == CommandResult {}
+    source = read_file("out.svg") else panic("it was saved")
+    paint.expect_visible(source)
+
+    drawing = viewer.view(source).bands[0].drawings[0]
+    expect drawing.marks.filter_map(mark => mark.name) == ["Au", "Egg", "Moos", "Moos", "Auegg"]
+    expect drawing.strokes.count(stroke => stroke.kind is :straight) == 4
+    expect drawing.arrows.size == 1 and drawing.brackets.size == 1
+  })
+}
+
+test "every kind of shape, in every color, stands out from what's behind it" with scenarios {
+  with_tool(() => {
+    source = run_command("draw - --from 1900-01-01 --to 1980-01-01", input: concat([
+      example,
+      tangle,
+    ])).stdout
+    expect ["color5'", "bracket growing", "class='edge'"].all(part => source.contains(part))
+    paint.expect_visible(source)
   })
 }
 

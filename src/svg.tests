@@ -1,5 +1,6 @@
 import random
 import ./model
+import ./paint
 import ./plots
 import ./samples { Change, EventCount, new_year }
 import ./tracing
@@ -74,7 +75,9 @@ fn expect_laid_out(page: Page, period: Period) {
 // Draws a register, checks all that can be seen in the picture, and returns that.
 fn checked_page(changes: [Change], period: Period) -> Page {
   figures = plots.during(samples.text(changes), period).map(plot => Figure(plot))
-  page = viewer.view(picture("Canton", period, figures))
+  source = picture("Canton", period, figures)
+  paint.expect_visible(source)
+  page = viewer.view(source)
   expect_laid_out(page, period)
   tracing.expect_shows(page, model.replay(changes), period.earlier, period.later)
   page

@@ -162,9 +162,9 @@ fn read_bracket(group: Element) -> Bracket {
 }
 
 // `shift` is how far it's moved to the right, by its own transform and those around it.
-data Element { tag: html.Tag, shift: Int, text: Text = "", children: List<Element> = [] }
+pub data Element { tag: html.Tag, shift: Int, text: Text = "", children: List<Element> = [] }
 
-fn parse(source: Str) -> Element {
+pub fn parse(source: Str) -> Element {
   var open: List<Element> = [Element { tag: html.Tag { name: "" }, shift: 0 }]
   for token in html.tokens(source) {
     match token {
@@ -194,26 +194,28 @@ fn shift_of(tag: html.Tag) -> Int {
 }
 
 // Its tag and its first class, as in "path.line".
-fn Element.role(self) -> Text {
+pub fn Element.role(self) -> Text {
   classes = @tag.get("class") else return @tag.name
   "{@tag.name}.{classes.cut(' ').0}"
 }
 
 fn Element.has_class(self, name: Str) -> Bool { (@tag.get("class") else "").words().has(name) }
 
-fn Element.number(self, attribute: Str) -> Int {
+pub fn Element.number(self, attribute: Str) -> Int {
   @tag.get(attribute)?.to_int() else panic("the attribute is a whole number")
 }
 
-fn Element.point(self, x: Str, y: Str) -> Point { Point { x: @number(x) + @shift, y: @number(y) } }
+pub fn Element.point(self, x: Str, y: Str) -> Point {
+  Point { x: @number(x) + @shift, y: @number(y) }
+}
 
-fn Element.rectangle(self) -> Area {
+pub fn Element.rectangle(self) -> Area {
   Point { x, y } = @point("x", "y")
   Area { left: x, top: y, right: x + @number("width"), bottom: y + @number("height") }
 }
 
 // The points that a path goes through or bends toward.
-fn Element.path(self) -> List<Point> {
+pub fn Element.path(self) -> List<Point> {
   var points = List<Point>(), x = 0, y = 0
   for (letter, numbers) in commands(@tag.get("d") else panic("a path has its data")) {
     for step in numbers.chunks(2) {

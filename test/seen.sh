@@ -1,0 +1,26 @@
+#!/bin/sh
+# Has a real browser paint pictures, and checks that every line, arrow, bracket and name shows.
+set -e
+here=$(dirname "$0")
+
+if ! command -v chromium > /dev/null; then
+  echo "it needs chromium" > "$SKIP_FILE"
+  exit 0
+fi
+
+# Draws the register on standard input, with these options.
+expect_seen() {
+  "$PROGRAM" draw - "$@" -o out.svg
+  cat "$here/seen.html" out.svg > page.html
+  timeout 300 chromium --headless --no-sandbox --disable-gpu --disable-background-networking \
+    --user-data-dir=profile --virtual-time-budget=600000 --dump-dom page.html > report 2> log
+  grep -q '^<html>all [1-9][0-9]* shapes are seen' report || { head -20 report log; exit 1; }
+}
+
+expect_seen <<'END'
+1850-01-01 found Au + Egg + Moos
+1880-01-01 transfer Moos -> Egg
+1900-01-01 merge Au + Egg -> Auegg
+END
+
+cat "$here/../examples/talberg.txt" "$here/tangle.txt" | expect_seen --from 1900-01-01 --to 1980-01-01
