@@ -72,13 +72,18 @@ The proofs are about runs that finish, and don't rule out a crash. They stop at 
 bracket's and each lineage's members. The rest is only tested:
 - **By examples:** reading the date, verb and names within a line, which spellings count as the same
   name, the wording of refusals, the default dates and the exit codes. Saving is also tried with
-  simulated crashes and disk failures.
-- **On made-up registers:** that no kind of line break hides an entry in the line before it, and
-  that `-o` doesn't overwrite a register, even one that's piped in.
+  simulated crashes and disk failures, and with a register that's saved there during the run.
+- **On made-up registers:**
+  - No kind of line break hides an entry in the line before it, and a `#` in a name is refused.
+  - Adding a soft hyphen, or another of the six invisible characters in NOTES.md, to a name changes
+    no answer.
+  - Names are listed with their accents ignored.
+  - `-o` doesn't overwrite a file that has a founding, whatever else it holds, even if it's piped in.
 - **Against a plain model** (src/model.tests), on made-up registers whose lines are shuffled and
   whose names are reused:
   - Which line and name are refused after a clerk's slip.
-  - All that `compare` prints, with and without `--only`, including which brackets gain land.
+  - All that `compare` prints, with and without `--only`, including which brackets gain land, and
+    which names it refuses because their lineages begin too late.
   - That each bracket in the picture has the number and the names that `compare` gives it.
   - The finished SVG, read back by its coordinates. Each line runs unbroken from its founding to its
     end, each junction and arrow links its own parties, and partners lie side by side. Each name,
