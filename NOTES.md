@@ -14,11 +14,15 @@ None.
 8. A file with a line that begins as a founding does is never replaced by the program's output.
 9. Adding U+00AD, U+200B, U+200E, U+200F, U+2060 or U+FEFF to a name never changes an answer.
 10. Every line, arrow, bracket and name in the picture can be seen.
+11. A trace lists every municipality that the changes could have carried the land to or from, and no other.
+12. Between the same two dates, A's trace lists B exactly when B's trace back lists A, and "Through
+    transfers" agrees.
+13. The picture marks exactly what the trace follows.
 
 ## Other rules
 - Names match whatever their case and spacing, and however an accent was typed. Accents count.
-- Rule 9's six characters are dropped from names, in the register and in `--only`, so a name that has
-  nothing else is a missing name. Notes and the title keep them, and other invisible characters count.
+- Rule 9's six characters are dropped from names, in the register and on the command line, so a name that
+  has nothing else is a missing name. Notes and the title keep them, and other invisible characters count.
 - Lines end with LF or CR LF. Any other line break inside a line is refused, even in a comment.
 - A name can't contain `+`, `:`, `->` or `#`. In a note or the title, `#` is ordinary text.
 - A merger or a division whose result has a party's name carries that party on. It doesn't found a
@@ -36,3 +40,16 @@ None.
 - A bracket has the same number in the text and the picture, with or without `--only`.
 - The same register and options always give the same picture.
 - A transfer's parties needn't be neighbors in the picture. Its arrow passes over any lines between.
+- Each municipality that's called NAME on some day between the dates, both included, gets one paragraph
+  of a trace, even if it loses the name and gets it back. They're in order of the first such day, or in a
+  trace back the last. A name that's given and lost within one day is on no day.
+- A name that's on no day is refused, by `trace` and `draw --trace`, with the date when it was first given.
+- A trace takes the changes after its first date, up to and including its second, in order. It follows one
+  if a municipality left of the arrow may hold the land by then. A trace back is the mirror of that.
+- A municipality that's reached both with and without a transfer is on the "On" line alone.
+- A trace back has a "New land" line for each municipality that it reaches and that a `found` brought in
+  after the earlier date, even through a transfer. They're in the order of their founding.
+- Of a junction, only the branches that may carry the land are marked. A followed arrow always has the mark
+  for transfers. Where paragraphs overlap, the mark for what's reached without a transfer wins.
+- On a paragraph's first date, a mark begins just below the line's last change of that day, if it has one.
+  A mark ends at the later date's row, or, if a trace back starts sooner, just above the next day's rows.
