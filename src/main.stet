@@ -11,28 +11,36 @@ import ./register
 import ./report
 import ./storyline { Plot }
 import ./svg
+import ./traces { Direction, Query, Village }
 
 // Traces municipalities through mergers, divisions, renamings and transfers of land.
 type Command =
   // draw the lineages as SVG, with brackets around the groups that compare lists
-  | draw(register: cli.FileOrDash, Options)
+  | draw(register: cli.FileOrDash, Options, Filter)
   // list the groups that cover the same land on two dates
-  | compare(register: cli.FileOrDash, Options)
+  | compare(register: cli.FileOrDash, Options, Filter)
+  // list what became of one village, or where it came from
+  | trace(register: cli.FileOrDash, name: Text, Options, Way)
 
 data Options {
-  from: Date?,       // the earlier date, by default the register's first
-  to: Date?,         // the later date, by default the register's last
+  from: Date?,     // the earlier date, by default the register's first
+  to: Date?,       // the later date, by default the register's last
+  out: cli.File?,  // save to this file, and print nothing
+}
+
+data Filter {
   only: List<Text>,  // show just the lineage that has had this name
-  out: cli.File?,    // save to this file, and print nothing
+}
+
+data Way {
+  back: Bool,  // list where it came from
 }
 
 Command is cli.Cli
+Filter is cli.Cli { only as "--only NAME" }
 
 Options is cli.Cli {
-  from as "--from YYYY-MM-DD",
-  to as "--to YYYY-MM-DD",
-  only as "--only NAME",
-  out as "-o --out FILE"
+  from as "--from YYYY-MM-DD", to as "--to YYYY-MM-DD", out as "-o --out FILE"
 }
 
 // The ways that a run can fail. Each one holds the message for the user.
@@ -41,6 +49,8 @@ type Failure = refused(Text) | bad_request(Text) | write_failed(Text)
 fn cannot_write(error: io.Error) -> Failure {
   :write_failed("can't write the output: {error.text()}")
 }
+
+fn never_called(name: Str) -> Failure { :bad_request("no municipality was ever called {name}") }
 
 fn read_register(file: cli.FileOrDash) -> register.Register {
   bytes = io.reader_or_stdin(file.path()).read_all() catch e { fail Failure.bad_request("{e}") }
@@ -69,9 +79,7 @@ fn choose_period(past: History, options: Options) -> Period {
 fn choose_lineages(past: History, names: [Text]) -> List<Lineage> {
   var chosen = lineages.separate(past)
   for name in names {
-    if not chosen.any(lineage => lineage.has_name(name)) {
-      fail Failure.bad_request("no municipality was ever called {name}")
-    }
+    if not chosen.any(lineage => lineage.has_name(name)) { fail never_called(name) }
   }
 
   chosen.retain(lineage => names.is_empty() or names.any(name => lineage.has_name(name)))
@@ -90,6 +98,26 @@ fn refuse_late_names(shown: [Lineage], names: [Text], period: Period) {
   }
 }
 
+fn make_query(name: Str, is_back: Bool) -> Query {
+  Query {
+    name: register.without_invisibles(name),
+    direction: if is_back { :back } else { :forward },
+  }
+}
+
+fn choose_villages(past: History, query: Query, period: Period) -> List<Village> {
+  villages = query.villages(past.municipalities, period)
+  if not villages.is_empty() { return villages }
+
+  given = traces.first_given(past, query.name) else fail never_called(query.name)
+  days = "on any day from {period.earlier} to {period.later}"
+  fail Failure.bad_request(
+    "no municipality is called {query.name} {days}, and the name was first given on {given}"
+  )
+}
+
+fn Filter.names(self) -> List<Text> { @only.map(name => register.without_invisibles(name)) }
+
 // Only a regular file is read, since reading a pipe or a terminal would wait for input.
 fn holds_register(path: Path) -> Bool {
   io.stat(path)?.kind == :file and register.is_recognizable(io.read(path).utf8_lossy())
@@ -103,24 +131,31 @@ fn refuse_overwriting(out: Path) {
 
 fn run(command: Command) {
   (file, options) = match command {
-    :draw(named, given) | :compare(named, given) => (named, given)
+    :draw(named, given, _) | :compare(named, given, _) | :trace(named, _, given, _) =>
+      (named, given)
   }
 
   if options.out is some(out) { refuse_overwriting(out.path()) }
   records = read_register(file)
   past = replay(records.entries)
   period = choose_period(past, options)
-  only = options.only.map(name => register.without_invisibles(name))
-  shown = choose_lineages(past, only)
-  found = brackets.find(past, period)
   output = match command {
-    :compare(_, _) => {
-      refuse_late_names(shown, only, period)
-      report.text(past, shown, period, found)
+    :compare(_, _, filter) => {
+      shown = choose_lineages(past, filter.names())
+      refuse_late_names(shown, filter.names(), period)
+      report.text(past, shown, period, brackets.find(past, period))
     }
-    :draw(_, _) => {
+    :draw(_, _, filter) => {
+      shown = choose_lineages(past, filter.names())
+      found = brackets.find(past, period)
       figures = shown.map(lineage => Figure(Plot(lineage, period, found)))
       svg.picture(records.title else "Municipal lineages", period, figures)
+    }
+    :trace(_, name, _, way) => {
+      query = make_query(name, way.back)
+      choose_villages(past, query, period)
+        .map(village => report.trace_paragraph(past, village, period, query.direction))
+        .join("\n")
     }
   }
 

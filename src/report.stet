@@ -1,9 +1,11 @@
-// Lists the brackets as text, each with the changes that tie it together.
+// Writes the answers that are text: the brackets, each with the changes that tie it together, and
+// the traces.
 import time { Date }
 import ./brackets { Period }
 import ./groups { Groups }
 import ./history { History, Id }
 import ./lineages { Lineage }
+import ./traces { Direction, Trace, Village }
 
 pub fn text(history: History, shown: [Lineage], period: Period, found: Groups) -> Text {
   var changes: List<Text> = List.filled(found.members.size, "")
@@ -29,6 +31,46 @@ pub fn text(history: History, shown: [Lineage], period: Period, found: Groups) -
   }
 
   paragraphs.join("\n")
+}
+
+pub fn heading(history: History, village: Village, direction: Direction) -> Text {
+  name = history.municipalities[village.id].name_on(village.day)
+  match direction {
+    :forward => "What became of {name}"
+    :back => "Where {name} came from"
+  }
+}
+
+pub fn trace_paragraph(
+  history: History,
+  village: Village,
+  period: Period,
+  direction: Direction,
+) -> Text {
+  found = village.follow(history, period, direction)
+  own = side(history, [village.id], village.day)
+  changes = found.followed.map(at => "    {history.events[at].entry.written()}\n").join("")
+  body = match direction {
+    :forward => own + changes + far_side(history, found, period.later)
+    :back => far_side(history, found, period.earlier) + changes + own + new_land(history, found)
+  }
+
+  "{heading(history, village, direction)}\n{body}"
+}
+
+fn far_side(history: History, found: Trace, date: Date) -> Text {
+  var lines = side(history, found.direct(), date)
+  others = history.names_on(found.through_transfers(), date)
+  if not others.is_empty() { lines.add("  Through transfers: {others.join(" + ")}\n") }
+  lines
+}
+
+fn new_land(history: History, found: Trace) -> Text {
+  found.holders.reached.keys()
+    .filter(id => found.period.is_newcomer(history.municipalities[id]))
+    .sorted()
+    .map(id => "  New land: {newcomer_remark(history, id)}\n")
+    .join("")
 }
 
 fn side(history: History, members: [Id], date: Date) -> Text {

@@ -1,0 +1,106 @@
+// Follows one village's land through the changes: what became of it, or where it came from.
+import time { Date }
+import ./brackets { Period }
+import ./history { Event, History, Id, Municipality }
+import ./register { name_key }
+
+pub type Direction = forward | back
+
+pub data Query { name: Text, direction: Direction }
+
+// A municipality that's traced, and the day that its trace sets out from.
+pub data Village { id: Id, day: Date }
+
+// Those that have the name on some day of the period, in order of their days.
+pub fn Query.villages(self, municipalities: [Municipality], period: Period) -> List<Village> {
+  key = name_key(@name)
+  var villages = List<Village>()
+  for id, municipality in municipalities {
+    days = days_called(municipality, key, period)
+    day = (if @direction is :forward { days.min() } else { days.max() }) else continue
+    villages.push(Village { id, day })
+  }
+
+  villages.sorted_by(village => village.day)
+}
+
+// Some of the days on which it has this name, from the earlier date to the later. They include the
+// first and the last, since those are at an end of the period, or on a change's day or its eve.
+fn days_called(municipality: Municipality, key: Str, period: Period) -> List<Date> {
+  var changes = municipality.names.map(name => name.since)
+  if municipality.ended is some(ended) { changes.push(ended) }
+  eves = changes.filter_map(day => day.plus_days(-1))
+  (changes + eves + [period.earlier, period.later]).filter(
+    day => period.earlier <= day <= period.later
+      and municipality.exists_on(day)
+      and name_key(municipality.name_on(day)) == key
+  )
+}
+
+// This counts a name that was lost again on the same day.
+pub fn first_given(history: History, name: Str) -> Date? {
+  key = name_key(name)
+  history.municipalities
+    .flat_map(municipality => municipality.names.filter(had => name_key(had.text) == key))
+    .map(had => had.since)
+    .min()
+}
+
+// The municipalities that the land may have reached so far, and those of them that it reached
+// without any transfer. One that has ended can stay, since it takes part in nothing more.
+pub data Holders { reached: Set<Id> = Set(), direct: Set<Id> = Set() }
+
+pub fn Holders.add_village(edit self, id: Id) {
+  _ = @reached.add(id)
+  _ = @direct.add(id)
+}
+
+// Passes the land on, if one on the near side of the arrow may hold it, and returns whether it did.
+// A founding has only one side, and is never followed.
+pub fn Holders.follow(edit self, event: Event, direction: Direction) -> Bool {
+  near = if direction is :forward { event.from[..] } else { event.to[..] }
+  far = if direction is :forward { event.to[..] } else { event.from[..] }
+  if far.is_empty() or not near.any(id => @reached.has(id)) { return false }
+
+  if event.entry.kind is not :transfer and near.any(id => @direct.has(id)) { @direct.extend(far) }
+  @reached.extend(far)
+  true
+}
+
+// `followed` has positions in `History.events`, in order.
+pub data Trace { period: Period, holders: Holders, followed: List<Size> }
+
+// Follows the village from its own day to the period's later date, or back to its earlier one.
+pub fn Village.follow(self, history: History, period: Period, direction: Direction) -> Trace {
+  match direction {
+    :forward => forward(history.events, @id, Period { ..period, earlier: @day })
+    :back => back(history.events, @id, Period { ..period, later: @day })
+  }
+}
+
+fn forward(events: [Event], village: Id, period: Period) -> Trace {
+  var holders = Holders {}, followed = List<Size>()
+  holders.add_village(village)
+  for at, event in events {
+    if period.has(event.date()) and holders.follow(event, :forward) { followed.push(at) }
+  }
+
+  Trace { period, holders, followed }
+}
+
+fn back(events: [Event], village: Id, period: Period) -> Trace {
+  var holders = Holders {}, followed = List<Size>()
+  holders.add_village(village)
+  for at, event in reverse events {
+    if period.has(event.date()) and holders.follow(event, :back) { followed.push(at) }
+  }
+
+  Trace { period, holders, followed: followed.reversed() }
+}
+
+// Those reached without any transfer.
+pub fn Trace.direct(self) -> List<Id> { @holders.direct.keys() }
+
+pub fn Trace.through_transfers(self) -> List<Id> {
+  @holders.reached.keys().filter(id => not @holders.direct.has(id))
+}
