@@ -847,3 +847,76 @@ test "trace reads, saves and refuses as compare does, but takes no --only" with 
     }
   })
 }
+
+fn modeled_paragraph(canton: Canton, trail: model.Trail) -> Text {
+  (land, followed) = canton.walk(trail)
+  (own_day, far_day) = if trail.is_back {
+    (trail.second, trail.first)
+  } else {
+    (trail.first, trail.second)
+  }
+
+  name = canton.names_on([trail.village], own_day)[0]
+  own: List<Text> = [side_line(own_day, [name])]
+
+  var far: List<Text> = [
+    side_line(far_day, canton.names_on(land.keys().filter(id => land[id]), far_day)),
+  ]
+  rest = canton.names_on(land.keys().filter(id => not land[id]), far_day)
+  if not rest.is_empty() { far.push("  Through transfers: {rest.join(" + ")}") }
+
+  changes = followed.map(((step, _)) => "    {step.change.written()}")
+  if not trail.is_back {
+    return "What became of {name}\n{(own + changes + far).join("\n")}\n"
+  }
+
+  closing = canton.newcomers(land.keys().sorted(), trail.first, trail.second).map(place => {
+    founding = "{place.names[0].1} was founded on {place.origin.date}"
+    "  New land: {founding}, on land that was in no municipality"
+  })
+
+  "Where {name} came from\n{(far + changes.reversed() + own + closing).join("\n")}\n"
+}
+
+fn Question.modeled_trace(self, name: Str, is_back: Bool) -> CommandResult {
+  trails = @canton.trails(name, @earlier, @later, is_back)
+  if trails.is_empty() {
+    given = @canton.first_given(name) else panic("the name is from the register")
+    return on_no_day(name, "{@earlier}", "{@later}", "{given}")
+  }
+
+  CommandResult { stdout: trails.map(trail => modeled_paragraph(@canton, trail)).join("\n") }
+}
+
+// Names of the parties to changes, since nothing happens to most of the others.
+fn Question.busy_names(self, count: Size, edit rng: random.Rng) -> List<Text> {
+  List.filled_by(count, _ => {
+    change = @canton.steps[rng.below(@canton.steps.size)].change
+    parties = change.from + change.to
+    parties[rng.below(parties.size)].lower_ascii()
+  })
+}
+
+test "trace prints just what the model does" (seed: u32, count: EventCount) with scenarios {
+  set_time_limit(120s)
+  var rng = random.new(seed)
+  question = make_question(seed, count, 0)
+  with_tool(() => {
+    for name in question.busy_names(4, edit rng) {
+      for way in ["", "--back"] {
+        expect run_command("trace - '{name}' {question.options} {way}", input: question.input)
+          == question.modeled_trace(name, way == "--back")
+      }
+    }
+  })
+}
+
+test "no invisible character in a traced name changes an answer" with scenarios {
+  invisible = invisibles[each(0..invisibles.size)]
+  with_tool(() => {
+    for name in ["*W*il*", "U*lm", "*"] {
+      expect run_command("trace valley '{name.replace("*", invisible)}'")
+        == run_command("trace valley '{name.replace("*", "")}'")
+    }
+  })
+}

@@ -114,3 +114,58 @@ fn tied_together(count: Size, steps: [Step]) -> List<List<Size>> {
 
   groups.sorted()
 }
+
+// One paragraph of a trace, which runs from `first` to `second`.
+pub data Trail { village: Size, is_back: Bool, first: Date, second: Date }
+
+// Who may hold the land at one moment, and whether it got there without any transfer.
+pub type Land = Map<Size, Bool>
+
+// Looks at each day of a change, and the days around it. Nothing differs between those.
+pub fn Canton.trails(self, name: Str, earlier: Date, later: Date, is_back: Bool) -> List<Trail> {
+  var days = @steps
+    .flat_map(step => [-1, 0, 1].map(n => samples.days_after(step.change.date, n)))
+    .filter(day => earlier <= day <= later)
+  days.extend([earlier, later])
+  days.sort()
+  days.dedup()
+  if is_back { days.reverse() }
+
+  var trails = List<Trail>()
+  for day in days {
+    village = @places.find_where(
+      place => place.name_on(day) is some(had) and is_same_name(had, name)
+    ) else continue
+    if trails.any(trail => trail.village == village) { continue }
+    (first, second) = if is_back { (earlier, day) } else { (day, later) }
+    trails.push(Trail { village, is_back, first, second })
+  }
+
+  if is_back { trails.reversed() } else { trails }
+}
+
+pub fn Canton.first_given(self, name: Str) -> Date? {
+  @steps.first_where(step => step.change.to.any(given => is_same_name(given, name)))?.change.date
+}
+
+// Returns the land at the trail's far end, and each step that's followed, in the order of the walk.
+// Each step comes with the land as it was when the walk got there.
+pub fn Canton.walk(self, trail: Trail) -> (Land, List<(Step, Land)>) {
+  var land: Land = Map.of_pairs([(trail.village, true)]), followed = List<(Step, Land)>()
+  steps = @steps_between(trail.first, trail.second)
+  for step in if trail.is_back { steps.reversed() } else { steps } {
+    (sources, targets) = if trail.is_back { (step.to, step.from) } else { (step.from, step.to) }
+    ways = sources.filter_map(id => land.get(id))
+    if ways.is_empty() { continue }
+
+    followed.push((step, land))
+    if step.change.verb == "transfer" {
+      if not land.has(targets[0]) { land[targets[0]] = false }
+    } else {
+      land.retain((id, _) => not sources.has(id))
+      for id in targets { land[id] = ways.has(true) }
+    }
+  }
+
+  (land, followed)
+}

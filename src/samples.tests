@@ -17,7 +17,9 @@ pub fn one_of(choices: [Str], edit rng: Rng) -> Text { choices[rng.below(choices
 
 pub fn new_year(year: Int) -> Date { Date.of(year, 1, 1) else panic("that's a year") }
 
-fn days_after(date: Date, days: Int) -> Date { date.plus_days(days) else panic("that's a date") }
+pub fn days_after(date: Date, days: Int) -> Date {
+  date.plus_days(days) else panic("that's a date")
+}
 
 pub fn Change.written(self) -> Text {
   arrow = if @from.is_empty() { "" } else { " -> " }
