@@ -52,4 +52,4 @@ None.
 - Of a junction, only the branches that may carry the land are marked. A followed arrow always has the mark
   for transfers. Where paragraphs overlap, the mark for what's reached without a transfer wins.
 - On a paragraph's first date, a mark begins just below the line's last change of that day, if it has one.
-  A mark ends at the later date's row, or, if a trace back starts sooner, just above the next day's rows.
+  A mark ends at the later date's row, or, if a trace back starts sooner, just above the next day's changes.

@@ -3,23 +3,25 @@ import time { Date }
 import unicode
 import ./history { Event }
 import ./lineages { Line }
+import ./marks { Mark, Marks }
 import ./placement { Placement }
 import ./register
 import ./storyline { Plot, Stage }
 import ./timeline { Phase, Slot, Timeline }
+import ./traces { Query }
 import ./untangle
 
 pub const label_height = 18
 
 // A bend lies between these two distances above its row's level, so that it ends at a label's top.
-const bend_start = Phase.change.above
-const bend_end = label_height / 2
+pub const bend_start = Phase.change.above
+pub const bend_end = label_height / 2
 
 pub data Point { x: Int, y: Int }
 
-pub data Stretch { line: Line, x: Int, top: Int, bottom: Int }
-pub data Curve { from: Point, to: Point, is_crossing: Bool }
-pub data Arrow { from: Point, to: Point, remark: Text }
+pub data Stretch { line: Line, x: Int, top: Int, bottom: Int, mark: Mark }
+pub data Curve { from: Point, to: Point, is_crossing: Bool, mark: Mark = :unmarked }
+pub data Arrow { from: Point, to: Point, remark: Text, is_followed: Bool }
 pub data Dot { at: Point, remark: Text }
 pub data Label { at: Point, name: Text, is_compared: Bool, remark: Text }
 
@@ -75,9 +77,15 @@ pub fn label_width(name: Str) -> Int {
   tenths / 10 + 14
 }
 
-pub fn Figure.shapes(self, rows: Timeline) -> Shapes {
+pub fn Figure.shapes(self, rows: Timeline, query: Query? = none) -> Shapes {
+  marks = if query is some(traced) {
+    Marks(@plot, rows, @event_levels(rows), traced)
+  } else {
+    Marks.empty()
+  }
+
   var shapes = Shapes {}
-  @add_lines(edit shapes, rows)
+  @add_lines(edit shapes, rows, marks)
 
   // Where each line is, as the stages go by.
   var x_of = List.filled(@plot.enclosures.size, 0)
@@ -93,7 +101,7 @@ pub fn Figure.shapes(self, rows: Timeline) -> Shapes {
 
     y = rows.levels[@slots[number]]
     if stage.turn is :event(at) {
-      @add_event(edit shapes, @plot.lineage.events[at], x_of, y)
+      @add_event(edit shapes, @plot.lineage.events[at], x_of, y, marks)
     } else {
       @add_compared_names(edit shapes, @plot.date_of(stage.turn), x_of, y)
     }
@@ -103,6 +111,17 @@ pub fn Figure.shapes(self, rows: Timeline) -> Shapes {
   shapes
 }
 
+fn Figure.event_levels(self, rows: Timeline) -> List<Int> {
+  var levels = List<Int>()
+  for number, stage in @stages {
+    if stage.turn is :event(_) and not stage.is_crossing {
+      levels.push(rows.levels[@slots[number]])
+    }
+  }
+
+  levels
+}
+
 // The level above which a line is only an empty place.
 fn Figure.first_level(self, rows: Timeline, line: Line) -> Int? {
   municipality = @plot.lineage.municipalities[line]
@@ -110,14 +129,14 @@ fn Figure.first_level(self, rows: Timeline, line: Line) -> Int? {
   rows.levels[Slot { date: municipality.founded, phase: :founding }]
 }
 
-fn Figure.add_lines(self, edit shapes: Shapes, rows: Timeline) {
+fn Figure.add_lines(self, edit shapes: Shapes, rows: Timeline, marks: Marks) {
   for track in @placement.tracks {
     line = track.line else continue
     bottom = track.bottom.map(stage => rows.levels[@slots[stage]] - bend_start) else rows.bottom
     bent_in = track.top.map(stage => rows.levels[@slots[stage]] - bend_end)
     if @first_level(rows, line) is some(founded) and not (bent_in is some(top) and top > founded) {
       if bottom < founded { continue }
-      shapes.stretches.push(Stretch { line, x: track.x, top: founded, bottom })
+      shapes.add_stretches(line, track.x, founded, bottom, marks)
 
       newcomer = @plot.lineage.municipalities[line]
       at = Point { x: track.x, y: founded }
@@ -126,31 +145,42 @@ fn Figure.add_lines(self, edit shapes: Shapes, rows: Timeline) {
       @add_name(edit shapes, line, at, newcomer.founded, name, remark)
     } else {
       top = bent_in else panic("any other track begins with a bend")
-      shapes.stretches.push(Stretch { line, x: track.x, top, bottom })
+      shapes.add_stretches(line, track.x, top, bottom, marks)
     }
   }
 
   for bend in @placement.bends {
     (from, to) = (@placement.tracks[bend.from], @placement.tracks[bend.to])
+    (some(giver), some(taker)) = (from.line, to.line) else panic("a fence never bends")
     y = rows.levels[@slots[bend.stage]]
-    if from.line is some(line) and @first_level(rows, line) is some(founded) and y < founded {
-      continue
-    }
+    if @first_level(rows, giver) is some(founded) and y < founded { continue }
 
     shapes.curves.push(Curve {
       from: Point { x: from.x, y: y - bend_start },
       to: Point { x: to.x, y: y - bend_end },
       is_crossing: @stages[bend.stage].is_crossing,
+      mark: marks.between(giver, y - bend_start, taker, y - bend_end),
     })
   }
 }
 
-fn Figure.add_event(self, edit shapes: Shapes, event: Event, x_of: [Int], y: Int) {
+// Cuts a straight run wherever its mark changes.
+fn Shapes.add_stretches(edit self, line: Line, x: Int, start: Int, end: Int, marks: Marks) {
+  var top = start
+  for bottom in marks.cuts(line, start, end) + [end] {
+    @stretches.push(Stretch { line, x, top, bottom, mark: marks.below(line, top) })
+    top = bottom
+  }
+}
+
+fn Figure.add_event(self, edit shapes: Shapes, event: Event, x_of: [Int], y: Int, marks: Marks) {
   remark = event.entry.written()
   for at, line in event.to {
     to = Point { x: x_of[line], y }
     if event.entry.kind is :transfer {
-      shapes.arrows.push(Arrow { from: Point { x: x_of[event.from[0]], y }, to, remark })
+      giver = event.from[0]
+      is_followed = marks.between(giver, y, line, y) is not :unmarked
+      shapes.arrows.push(Arrow { from: Point { x: x_of[giver], y }, to, remark, is_followed })
     } else if event.entry.kind is :renaming or not event.from.has(line) {
       @add_name(edit shapes, line, to, event.date(), event.entry.to[at], remark)
     } else {

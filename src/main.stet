@@ -16,7 +16,7 @@ import ./traces { Direction, Query, Village }
 // Traces municipalities through mergers, divisions, renamings and transfers of land.
 type Command =
   // draw the lineages as SVG, with brackets around the groups that compare lists
-  | draw(register: cli.FileOrDash, Options, Filter)
+  | draw(register: cli.FileOrDash, Options, Filter, Marking)
   // list the groups that cover the same land on two dates
   | compare(register: cli.FileOrDash, Options, Filter)
   // list what became of one village, or where it came from
@@ -36,7 +36,13 @@ data Way {
   back: Bool,  // list where it came from
 }
 
+data Marking {
+  trace: Text?,  // show this name's lineage too, and mark what trace follows
+  back: Bool,    // mark where it came from
+} where trace is not none or not back, "--back needs --trace"
+
 Command is cli.Cli
+Marking is cli.Cli { trace as "--trace NAME" }
 Filter is cli.Cli { only as "--only NAME" }
 
 Options is cli.Cli {
@@ -131,7 +137,7 @@ fn refuse_overwriting(out: Path) {
 
 fn run(command: Command) {
   (file, options) = match command {
-    :draw(named, given, _) | :compare(named, given, _) | :trace(named, _, given, _) =>
+    :draw(named, given, _, _) | :compare(named, given, _) | :trace(named, _, given, _) =>
       (named, given)
   }
 
@@ -145,16 +151,23 @@ fn run(command: Command) {
       refuse_late_names(shown, filter.names(), period)
       report.text(past, shown, period, brackets.find(past, period))
     }
-    :draw(_, _, filter) => {
-      shown = choose_lineages(past, filter.names())
+    :draw(_, _, filter, marking) => {
+      var names = filter.names(), traced: Query? = none
+      if marking.trace is some(name) {
+        query = make_query(name, marking.back)
+        traced = query.as_spelled(past, choose_villages(past, query, period)[0])
+        names.push(query.name)
+      }
+
+      shown = choose_lineages(past, names)
       found = brackets.find(past, period)
       figures = shown.map(lineage => Figure(Plot(lineage, period, found)))
-      svg.picture(records.title else "Municipal lineages", period, figures)
+      svg.picture(records.title else "Municipal lineages", period, figures, traced)
     }
     :trace(_, name, _, way) => {
       query = make_query(name, way.back)
       choose_villages(past, query, period)
-        .map(village => report.trace_paragraph(past, village, period, query.direction))
+        .map(village => report.trace_paragraph(past, query, village, period))
         .join("\n")
     }
   }

@@ -790,7 +790,7 @@ fn on_no_day(name: Str, earlier: Str, later: Str, given: Str) -> CommandResult {
 }
 
 test "a name that's on no day between the dates is refused" with scenarios {
-  command = each("trace -", "trace - --back")
+  command = each("trace -", "trace - --back", "draw - --trace", "draw - --back --trace")
   fleeting = "1850-01-01 found A\n1900-01-01 rename A -> B\n1900-01-01 rename B -> C"
   with_tool(() => {
     expect run_command("{command} Lindaesch --from 1947-01-01", input: reunion)
@@ -841,7 +841,12 @@ test "trace reads, saves and refuses as compare does, but takes no --only" with 
     expect run_command("trace - Wil", input: "# nothing")
       == failure(1, "the register has no entries")
     expect run_command("trace valley Wil -o missing/out").exit_code == 3
-    for command in ["trace valley", "trace valley Wil --only Wil", "compare valley --back"] {
+    for command in [
+      "trace valley",
+      "trace valley Wil --only Wil",
+      "compare valley --back",
+      "compare valley --trace Wil",
+    ] {
       ended = run_command(command)
       expect ended.exit_code == 2 and ended.stdout == ""
     }
@@ -913,10 +918,82 @@ test "trace prints just what the model does" (seed: u32, count: EventCount) with
 
 test "no invisible character in a traced name changes an answer" with scenarios {
   invisible = invisibles[each(0..invisibles.size)]
+  command = each("trace valley", "draw valley --trace")
   with_tool(() => {
     for name in ["*W*il*", "U*lm", "*"] {
-      expect run_command("trace valley '{name.replace("*", invisible)}'")
-        == run_command("trace valley '{name.replace("*", "")}'")
+      expect run_command("{command} '{name.replace("*", invisible)}'")
+        == run_command("{command} '{name.replace("*", "")}'")
     }
+  })
+}
+
+fn year_near(band: viewer.Band, y: Int) -> Int {
+  band.rows.min_by(row => (row.span.top - y).abs())?.date.year else panic("it has rows")
+}
+
+// Each marked straight stroke, as the first name in its column, its years and its ink.
+fn marked_stretches(band: viewer.Band) -> List<Text> {
+  drawing = band.drawings[0]
+  drawing.strokes
+    .filter(stroke => stroke.kind is :straight and stroke.ink is not :plain)
+    .map(stroke => {
+      name =
+        drawing.marks.filter(mark => mark.at.x == stroke.from.x).filter_map(mark => mark.name)[0]
+      "{name} {year_near(band, stroke.from.y)}-{year_near(band, stroke.to.y + 30)} {stroke.ink.name}"
+    })
+    .sorted()
+}
+
+test "draw --trace marks the lines, the branches and the arrow that are followed" with scenarios {
+  with_tool(() => {
+    expect run_command("draw - --trace egg -o out.svg", input: moor) == CommandResult {}
+    source = read_file("out.svg") else panic("it was saved")
+    paint.expect_visible(source)
+
+    page = viewer.view(source)
+    expect marked_stretches(page.bands[0]) == [
+      "Au 1893-1952 direct",
+      "Egg 1850-1893 direct",
+      "Moos 1911-1934 indirect",
+      "Riedmoos 1934-1952 indirect",
+    ]
+
+    drawing = page.bands[0].drawings[0]
+    branches = drawing.strokes.filter(stroke => stroke.kind is :junction)
+    expect branches.map(branch => branch.ink.name).sorted() == ["direct", "indirect", "plain"]
+    expect drawing.arrows.map(arrow => arrow.is_followed) == [false, true, false]
+  })
+}
+
+test "the legend names the village, and explains each mark beside a sample of it" with scenarios {
+  name = "Sankt <b> {"am See ".repeat(each(0, 30))}Jost"
+  (way, heading) = each(("", "What became of {name}:"), ("--back", "Where {name} came from:"))
+  with_tool(() => {
+    source = run_command(
+      "draw - --trace '{name.lower_ascii()}' {way}",
+      input: "1850-01-01 found {name}",
+    ).stdout
+    page = viewer.view(source)
+    [direct, indirect] = page.heading.last_items(2) else panic("there are two rows")
+    expect direct.1.starts_with(heading) and direct.1.contains("without any transfer")
+    expect indirect.1.contains("only through transfers")
+    expect page.samples.map(sample => (sample.ink, sample.to.y + 4))
+      == [(:direct, direct.0.y), (:indirect, indirect.0.y)]
+    expect indirect.0.y < page.bands[0].top and direct.0.x + 6 * direct.1.size < page.width
+  })
+}
+
+test "--trace counts as one more --only, and --back needs it" with scenarios {
+  with_tool(() => {
+    expect run_command("draw valley --trace Egg").stdout.contains("1 lineage, 1 bracket")
+    expect run_command("draw valley --trace Egg --only Au").stdout
+      .contains("2 lineages, 2 brackets")
+    expect run_command("draw valley --trace Egg --only Ulm")
+      == failure(2, "no municipality was ever called Ulm")
+
+    ended = run_command("draw valley --only Egg --back")
+    expect ended.exit_code == 2
+      and ended.stdout == ""
+      and ended.stderr.contains("--back needs --trace")
   })
 }

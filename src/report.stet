@@ -5,7 +5,7 @@ import ./brackets { Period }
 import ./groups { Groups }
 import ./history { History, Id }
 import ./lineages { Lineage }
-import ./traces { Direction, Trace, Village }
+import ./traces { Query, Trace, Village }
 
 pub fn text(history: History, shown: [Lineage], period: Period, found: Groups) -> Text {
   var changes: List<Text> = List.filled(found.members.size, "")
@@ -33,29 +33,16 @@ pub fn text(history: History, shown: [Lineage], period: Period, found: Groups) -
   paragraphs.join("\n")
 }
 
-pub fn heading(history: History, village: Village, direction: Direction) -> Text {
-  name = history.municipalities[village.id].name_on(village.day)
-  match direction {
-    :forward => "What became of {name}"
-    :back => "Where {name} came from"
-  }
-}
-
-pub fn trace_paragraph(
-  history: History,
-  village: Village,
-  period: Period,
-  direction: Direction,
-) -> Text {
-  found = village.follow(history, period, direction)
+pub fn trace_paragraph(history: History, query: Query, village: Village, period: Period) -> Text {
+  found = village.follow(history, period, query.direction)
   own = side(history, [village.id], village.day)
   changes = found.followed.map(at => "    {history.events[at].entry.written()}\n").join("")
-  body = match direction {
+  body = match query.direction {
     :forward => own + changes + far_side(history, found, period.later)
     :back => far_side(history, found, period.earlier) + changes + own + new_land(history, found)
   }
 
-  "{heading(history, village, direction)}\n{body}"
+  "{query.as_spelled(history, village).heading()}\n{body}"
 }
 
 fn far_side(history: History, found: Trace, date: Date) -> Text {

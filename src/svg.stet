@@ -2,11 +2,15 @@
 import markup
 import ./brackets { Period }
 import ./figure { Arrow, Curve, Figure, Frame, Label, Shapes, label_height, label_width }
+import ./marks { Mark }
 import ./timeline { Timeline }
+import ./traces { Query }
 
 const margin = 24
 const axis_width = 104
 const header_height = 112
+const key_height = 42
+const key_indent = 48
 const figure_gap = 40
 const shelf_gap = 44
 
@@ -17,6 +21,7 @@ const shelf_width = 1200
 const least_width = 740
 
 const style: Html = embed "style.svg"
+const mark_style: Html = embed "marks.svg"
 
 // style.svg has this many colors, which the lineages take in turn.
 const color_count = 6
@@ -45,20 +50,31 @@ fn shelve(take figures: List<Figure>) -> List<Shelf> {
   shelves
 }
 
-pub fn picture(title: Str, period: Period, take figures: List<Figure>) -> Text {
+pub fn picture(
+  title: Str,
+  period: Period,
+  take figures: List<Figure>,
+  query: Query? = none,
+) -> Text {
   lineage_count = figures.size
   shelves = shelve(figures)
   var width = max(least_width, 2 * label_width(title) + 2 * margin)
   for shelf in shelves { width = max(width, axis_width + shelf.width + 2 * margin) }
 
   var parts = List<Html>(), frames = List<Frame>(), y = header_height, drawn = 0
+  if query is some(traced) {
+    parts.push(key(traced))
+    width = max(width, key_indent + label_width(direct_meaning(traced)) + 2 * margin)
+    y += key_height
+  }
+
   for shelf in shelves {
     rows = Timeline(shelf.figures.flat_map(figure => figure.slots_needed()), y)
     parts.push(axis(rows, y, width))
 
     var x = margin + axis_width
     for figure in shelf.figures {
-      shapes = figure.shapes(rows)
+      shapes = figure.shapes(rows, query)
       parts.push(lineage(shapes, x, rows.bottom, drawn % color_count))
       frames.extend(shapes.frames)
       x += figure.width() + figure_gap
@@ -68,10 +84,11 @@ pub fn picture(title: Str, period: Period, take figures: List<Figure>) -> Text {
     y = rows.bottom + shelf_gap
   }
 
+  styles: Html = if query is none { style } else { "{style}{mark_style}" }
   page: Html = """
     <svg xmlns="http://www.w3.org/2000/svg" width="{width}" height="{y}" viewBox="0 0 {width} {y}">
     <title>{title}</title>
-    {style}<rect class="paper" width="{width}" height="{y}"/>
+    {styles}<rect class="paper" width="{width}" height="{y}"/>
     {header(title, period, lineage_count, frames)}{parts}</svg>
 
     """
@@ -93,6 +110,26 @@ fn header(title: Str, period: Period, lineage_count: Int, frames: [Frame]) -> Ht
     <text class="legend" x="{margin}" y="86">An arrow is a transfer of land. The years aren't to scale.{warning}</text>
 
     """
+}
+
+fn direct_meaning(query: Query) -> Text {
+  "{query.heading()}: these lines may hold its land, and are reached without any transfer."
+}
+
+// The legend's rows for a trace, each with a sample of its mark.
+fn key(query: Query) -> Html {
+  x = margin + key_indent
+  """
+    <path class="{line_class(:direct)}" d="M{margin + 3} 106h31"/><text class="legend" x="{x}" y="110">{direct_meaning(query)}</text>
+    <path class="{line_class(:through_transfers)}" d="M{margin} 124h37"/><text class="legend" x="{x}" y="128">These lines and arrows may carry its land too, but are reached only through transfers.</text>
+
+    """
+}
+
+table line_class(mark: Mark) -> Str {
+  :unmarked          => "line"
+  :through_transfers => "line indirect"
+  :direct            => "line direct"
 }
 
 fn axis(rows: Timeline, top: Int, width: Int) -> Html {
@@ -117,7 +154,8 @@ fn axis(rows: Timeline, top: Int, width: Int) -> Html {
 fn lineage(shapes: Shapes, left: Int, bottom: Int, color: Int) -> Html {
   var parts = shapes.frames.map(frame => bracket(frame))
   for stretch in shapes.stretches {
-    parts.push("<path class='line' d='M{stretch.x} {stretch.top}V{stretch.bottom}'/>\n")
+    kind = line_class(stretch.mark)
+    parts.push("<path class='{kind}' d='M{stretch.x} {stretch.top}V{stretch.bottom}'/>\n")
     if stretch.bottom == bottom {
       parts.push("<path class='line onward' d='M{stretch.x} {bottom}v14'/>\n")
     }
@@ -151,14 +189,15 @@ fn curve(shape: Curve) -> Html {
   middle = (from.y + to.y) / 2
   path = "M{from.x} {from.y}C{from.x} {middle} {to.x} {middle} {to.x} {to.y}"
   edge: Html = if shape.is_crossing { "<path class='edge' d='{path}'/>" } else { "" }
-  "{edge}<path class='line' d='{path}'/>\n"
+  "{edge}<path class='{line_class(shape.mark)}' d='{path}'/>\n"
 }
 
 fn arrow(shape: Arrow) -> Html {
   (from, to) = (shape.from, shape.to)
   way = (to.x - from.x).sign()
+  kind = if shape.is_followed { "transfer followed" } else { "transfer" }
   """
-    <g class="transfer"><title>{shape.remark}</title><line x1="{from.x}" x2="{to.x - 11 * way}" y1="{from.y}" y2="{to.y}"/><circle cx="{from.x}" cy="{from.y}" r="4"/><path d="M{to.x - 2 * way} {to.y}l{-11 * way} -5v10z"/></g>
+    <g class="{kind}"><title>{shape.remark}</title><line x1="{from.x}" x2="{to.x - 11 * way}" y1="{from.y}" y2="{to.y}"/><circle cx="{from.x}" cy="{from.y}" r="4"/><path d="M{to.x - 2 * way} {to.y}l{-11 * way} -5v10z"/></g>
 
     """
 }

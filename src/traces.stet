@@ -8,8 +8,20 @@ pub type Direction = forward | back
 
 pub data Query { name: Text, direction: Direction }
 
+pub fn Query.heading(self) -> Text {
+  match @direction {
+    :forward => "What became of {@name}"
+    :back => "Where {@name} came from"
+  }
+}
+
 // A municipality that's traced, and the day that its trace sets out from.
 pub data Village { id: Id, day: Date }
+
+// The same query, with the name as the register spells it on the village's day.
+pub fn Query.as_spelled(self, history: History, village: Village) -> Query {
+  Query { ..self, name: history.municipalities[village.id].name_on(village.day) }
+}
 
 // Those that have the name on some day of the period, in order of their days.
 pub fn Query.villages(self, municipalities: [Municipality], period: Period) -> List<Village> {

@@ -11,12 +11,15 @@ pub data Row { date: Date, is_compared: Bool, date_at: Point, span: Area }
 
 // `onward` is the dotted end of a line that's still going.
 pub type StrokeKind = straight | junction | crossing | onward
-pub data Stroke { kind: StrokeKind, from: Point, to: Point }
+pub data Stroke { kind: StrokeKind, from: Point, to: Point, ink: Ink = :plain }
+
+// How a trace marks a stroke, from the weakest.
+pub type Ink = plain | indirect | direct
 
 // A name or, without one, a dot. `remark` is what pointing at it shows.
 pub data Mark { at: Point, area: Area, name: Text?, is_compared: Bool, remark: Text }
 
-pub data Arrow { from: Point, tip: Point, remark: Text }
+pub data Arrow { from: Point, tip: Point, remark: Text, is_followed: Bool }
 pub data Bracket { number: Int, area: Area, is_dashed: Bool }
 
 pub data Drawing {
@@ -29,7 +32,13 @@ pub data Drawing {
 // All that's written after one rule across the page, which is at `top`, and before the next.
 pub data Band { top: Int, rows: List<Row> = [], drawings: List<Drawing> = [] }
 
-pub data Page { width: Int, height: Int, heading: List<(Point, Text)> = [], bands: List<Band> = [] }
+pub data Page {
+  width: Int,
+  height: Int,
+  heading: List<(Point, Text)> = [],
+  samples: List<Stroke> = [],
+  bands: List<Band> = [],
+}
 
 pub fn area_around(points: [Point]) -> Area {
   (xs, ys) = (points.map(point => point.x).sorted(), points.map(point => point.y).sorted())
@@ -66,6 +75,7 @@ pub fn view(source: Str) -> Page {
     match element.role() {
       "title" | "style" | "rect.paper" => {}
       "text.title" | "text.legend" => page.heading.push((element.point("x", "y"), element.text))
+      "path.line" => page.samples.push(read_sample(element))
       "line.rule" => page.bands.push(Band { top: element.number("y1") })
       "g.day" | "g.compared" => page.bands[page.bands.size - 1].rows.push(read_row(element))
       "g.lineage" => page.bands[page.bands.size - 1].drawings.push(read_drawing(element))
@@ -113,9 +123,19 @@ fn read_stroke(element: Element, pale_edges: [List<Point>]) -> Stroke {
     if pale_edges.has(points) { :crossing } else { :junction }
   }
 
-  stroke = Stroke { kind, from: points[0], to: points[points.size - 1] }
+  stroke = Stroke { kind, from: points[0], to: points[points.size - 1], ink: read_ink(element) }
   expect stroke.from.y < stroke.to.y and area_around(points) == stroke.area()
   stroke
+}
+
+// One of the legend's lines.
+fn read_sample(element: Element) -> Stroke {
+  [from, to] = element.path() else panic("a sample is straight")
+  Stroke { kind: :straight, from, to, ink: read_ink(element) }
+}
+
+fn read_ink(element: Element) -> Ink {
+  Ink.all.first_where(ink => element.has_class(ink.name)) else :plain
 }
 
 fn read_dot(circle: Element) -> Mark {
@@ -147,7 +167,7 @@ fn read_arrow(group: Element) -> Arrow {
 
   // The head points away from the tail.
   expect upper.x == lower.x and (upper.x - from.x).abs() < (tip.x - from.x).abs()
-  Arrow { from, tip, remark: title.text }
+  Arrow { from, tip, remark: title.text, is_followed: group.has_class("followed") }
 }
 
 fn read_bracket(group: Element) -> Bracket {
