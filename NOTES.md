@@ -51,5 +51,5 @@ None.
   after the earlier date, even through a transfer. They're in the order of their founding.
 - Of a junction, only the branches that may carry the land are marked. A followed arrow always has the mark
   for transfers. Where paragraphs overlap, the mark for what's reached without a transfer wins.
-- On a paragraph's first date, a mark begins just below the line's last change of that day, if it has one.
-  A mark ends at the later date's row, or, if a trace back starts sooner, just above the next day's changes.
+- On a paragraph's first date, a mark begins at the line's last change of that day, if it has one.
+  A mark ends at the later date's row, or, if a trace back starts sooner, at the lineage's next change.

@@ -14,8 +14,8 @@ import ./untangle
 pub const label_height = 18
 
 // A bend lies between these two distances above its row's level, so that it ends at a label's top.
-pub const bend_start = Phase.change.above
-pub const bend_end = label_height / 2
+const bend_start = Phase.change.above
+const bend_end = label_height / 2
 
 pub data Point { x: Int, y: Int }
 
@@ -111,12 +111,19 @@ pub fn Figure.shapes(self, rows: Timeline, query: Query? = none) -> Shapes {
   shapes
 }
 
+// For each event, the height at which its branches or its arrow meet a line that runs on through
+// it.
 fn Figure.event_levels(self, rows: Timeline) -> List<Int> {
   var levels = List<Int>()
   for number, stage in @stages {
-    if stage.turn is :event(_) and not stage.is_crossing {
-      levels.push(rows.levels[@slots[number]])
-    }
+    if stage.is_crossing { continue }
+    :event(at) = stage.turn else continue
+    y = rows.levels[@slots[number]]
+    levels.push(match @plot.lineage.events[at].entry.kind {
+      :merger => y - bend_end
+      :division => y - bend_start
+      :founding | :renaming | :transfer => y
+    })
   }
 
   levels

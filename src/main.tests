@@ -997,3 +997,44 @@ test "--trace counts as one more --only, and --back needs it" with scenarios {
       and ended.stderr.contains("--back needs --trace")
   })
 }
+
+// All that a picture shows apart from its marks, with heights measured from its first rule.
+fn layout_seen(page: Page) -> List<Text> {
+  var seen = List<Text>()
+  for drawing in page.bands.flat_map(band => band.drawings) {
+    seen.extend(
+      drawing.marks.map(mark => "{mark.remark} {mark.at.x} {mark.at.y - page.bands[0].top}")
+    )
+    seen.extend(drawing.arrows.map(arrow => "{arrow.remark} {arrow.from.x} {arrow.tip.x}"))
+  }
+
+  seen + [brackets_seen(page)]
+}
+
+test "draw --trace lays out what --only does, and follows and refuses what trace does" (
+  seed: u32,
+  count: EventCount,
+) with scenarios {
+  set_time_limit(120s)
+  var rng = random.new(seed)
+  question = make_question(seed, count, Size(rng.below(2)))
+  name = question.busy_names(1, edit rng)[0]
+  way = samples.one_of(["", "--back"], edit rng)
+  with_tool(() => {
+    dates = "--from {question.earlier} --to {question.later}"
+    listing = run_command("trace - '{name}' {way} {dates}", input: question.input)
+    ended = run_command("draw - --trace '{name}' {way} {question.options}", input: question.input)
+    if listing.exit_code != 0 {
+      expect ended == listing
+      return
+    }
+
+    page = viewer.view(ended.stdout)
+    expect layout_seen(page) == layout_seen(viewer.view(question.ask("draw --only '{name}'")))
+
+    arrows = page.bands.flat_map(band => band.drawings.flat_map(drawing => drawing.arrows))
+    for arrow in arrows {
+      expect arrow.is_followed == listing.stdout.contains("    {arrow.remark}\n")
+    }
+  })
+}

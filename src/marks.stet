@@ -1,7 +1,5 @@
 // Works out between which heights each line of a figure may hold a traced village's land.
 import time { Date }
-import ./figure { bend_end, bend_start }
-import ./history { Event }
 import ./lineages { Line }
 import ./storyline { Plot }
 import ./timeline { Slot, Timeline }
@@ -25,23 +23,24 @@ pub fn Marks.empty() -> Marks { Marks {} }
 // What the walk meets on its way down or up the page: a paragraph's start, or a change.
 type Cue = village(Line) | event(Size)
 
-// All the paragraphs run to the same date, so one walk does for them all. `levels` has the level of
-// each of the lineage's events.
+// All the paragraphs run to the same date, so one walk does for them all. `levels` has the height
+// at which each of the lineage's events takes effect.
 pub fn Marks.new(plot: Plot, rows: Timeline, levels: [Int], query: Query) -> Marks {
   days = Days(plot, rows, levels)
   is_forward = query.direction is :forward
-  var cues = query.villages(plot.lineage.municipalities, plot.period).map(village => {
-    y = if is_forward { days.start(village.id, village.day) } else { days.end(village.day) }
-    (y, Cue.village(village.id))
-  })
-
+  var cues = List<(Int, Cue)>()
   for at, event in plot.lineage.events {
-    if plot.period.has(event.date()) { cues.push((meeting_level(event, levels[at]), :event(at))) }
+    if plot.period.has(event.date()) { cues.push((levels[at], :event(at))) }
   }
 
-  // In a tie the village stays above the change, which is on the day after its own.
-  cues.sort_by(((y, _)) => y)
-  if not is_forward { cues.reverse() }
+  for village in query.villages(plot.lineage.municipalities, plot.period) {
+    y = if is_forward { days.start(village.id, village.day) } else { days.end(village.day) }
+    cues.push((y, :village(village.id)))
+  }
+
+  // A paragraph doesn't follow the change that it sets out from, so in a tie the change stays
+  // first.
+  cues.sort_by(((y, _)) => if is_forward { y } else { -y })
 
   var holders = Holders {}, marks = Marks {}
   for (y, cue) in cues {
@@ -74,15 +73,6 @@ pub fn Marks.new(plot: Plot, rows: Timeline, levels: [Int], query: Query) -> Mar
   marks
 }
 
-// Where a change's branches or its arrow meet a line that runs on through it.
-fn meeting_level(event: Event, level: Int) -> Int {
-  match event.entry.kind {
-    :merger => level - bend_end
-    :division => level - bend_start
-    :founding | :renaming | :transfer => level
-  }
-}
-
 // Finds the heights at which a paragraph's days begin and end.
 type Days {
   plot: read Plot,
@@ -106,18 +96,16 @@ fn Days.new(plot: Plot, rows: Timeline, levels: [Int]) -> Days {
   Days { plot, rows, levels, last_changes }
 }
 
-// A day is seen after its changes, so this is clear of the line's last one. A paragraph only begins
+// A day is seen after its changes, so this is at the line's last one. A paragraph only begins
 // without one on the earlier date.
 fn Days.start(self, line: Line, day: Date) -> Int {
-  @last_changes.get((line, day)).map(level => level + bend_end)
-    else @rows.levels[Slot { date: day, phase: :earlier_date }]
+  @last_changes.get((line, day)) else @rows.levels[Slot { date: day, phase: :earlier_date }]
 }
 
-// A paragraph only ends before the later date on the eve of a change, and this is just short of it.
+// A paragraph only ends before the later date on the eve of a change.
 fn Days.end(self, day: Date) -> Int {
   if day == @plot.period.later { return @rows.levels[Slot { date: day, phase: :later_date }] }
-  next = @plot.lineage.events.partition_point(event => event.date() <= day)
-  min(meeting_level(@plot.lineage.events[next], @levels[next]), @levels[next] - bend_end)
+  @levels[@plot.lineage.events.partition_point(event => event.date() <= day)]
 }
 
 // The line's mark between this height and the next.

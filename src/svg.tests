@@ -73,13 +73,17 @@ fn expect_laid_out(page: Page, period: Period) {
 }
 
 // Draws a register, checks all that can be seen in the picture, and returns that.
-fn checked_page(changes: [Change], period: Period) -> Page {
+fn checked_page(changes: [Change], period: Period, query: Query? = none) -> Page {
   figures = plots.during(samples.text(changes), period).map(plot => Figure(plot))
-  source = picture("Canton", period, figures)
+  source = picture("Canton", period, figures, query)
   paint.expect_visible(source)
   page = viewer.view(source)
   expect_laid_out(page, period)
-  tracing.expect_shows(page, model.replay(changes), period.earlier, period.later)
+  canton = model.replay(changes)
+  trails = query.map(
+    traced => canton.trails(traced.name, period.earlier, period.later, traced.direction is :back)
+  )
+  tracing.expect_shows(page, canton, period.earlier, period.later, trails else [])
   page
 }
 
@@ -89,6 +93,61 @@ test "the finished picture keeps the rules" (seed: u32, count: EventCount) {
   changes = samples.untidy(seed, samples.changes(seed, count))
   (earlier, later) = samples.two_dates(changes, edit rng)
   _ = checked_page(changes, Period { earlier, later })
+}
+
+// The name is a party's between the dates if there's one, since nothing happens to most others.
+test "a traced picture keeps the rules, and marks just what the model follows" (
+  seed: u32,
+  count: EventCount,
+) {
+  set_time_limit(120s)
+  var rng = random.new(seed)
+  changes = samples.untidy(seed, samples.changes(seed, count))
+  (earlier, later) = samples.two_dates(changes, edit rng)
+  busy = changes
+    .filter(change => earlier <= change.date <= later)
+    .flat_map(change => change.from + change.to)
+  name = rng.choice(busy) else changes[0].to[0]
+  _ = checked_page(
+    changes,
+    Period { earlier, later },
+    Query { name, direction: each(:forward, :back) },
+  )
+}
+
+// Each name is given, lost or given again among other changes of the same day.
+test "marks begin and end between the right changes" {
+  lines = [
+    (1850, "found", "", "A B C D"),
+    (1860, "transfer", "A", "B"),
+    (1860, "merge", "B C", "X"),
+    (1860, "transfer", "X", "D"),
+    (1865, "transfer", "X", "A"),
+    (1870, "divide", "X", "X Y"),
+    (1870, "rename", "X", "B"),
+    (1870, "rename", "A", "X"),
+    (1880, "merge", "X D", "X"),
+    (1880, "rename", "X", "A"),
+    (1890, "found", "", "X"),
+    (1890, "transfer", "Y", "X"),
+    (1900, "merge", "X A", "Y2"),
+  ]
+  changes = List.filled_by(lines.size, at => {
+    (year, verb, from, to) = lines[at]
+    Change {
+      date: new_year(year),
+      verb,
+      from: from.words().map(name => copy name),
+      to: to.words().map(name => copy name),
+      note: "decree {at}",
+    }
+  })
+
+  period = Period { earlier: new_year(each(1850, 1860, 1862)), later: new_year(each(1870, 1900)) }
+  _ = checked_page(changes, period, Query {
+    name: each("A", "B", "X"),
+    direction: each(:forward, :back),
+  })
 }
 
 test "a lineage that's wider than a shelf widens the page, and the others go below it" {

@@ -1,8 +1,8 @@
 // Follows each line down a finished picture, as a reader would, and holds what it finds against the
 // model. Nothing here calls the program.
 import time { Date }
-import ./model { Canton, Place, Step }
-import ./viewer { Area, Band, Bracket, Drawing, Mark, Page, Point, Stroke, area_around }
+import ./model { Canton, Land, Place, Step, Trail }
+import ./viewer { Area, Band, Bracket, Drawing, Ink, Mark, Page, Point, Stroke, area_around }
 
 // One unbroken line from top to bottom, and the marks along it.
 data Thread { strokes: List<Stroke>, marks: List<Mark> }
@@ -15,7 +15,15 @@ data Tracing {
   threads: Map<Size, Thread>,
 }
 
-pub fn expect_shows(page: Page, canton: Canton, earlier: Date, later: Date) {
+// One paragraph, as `Canton.walk` follows it.
+data Walk { trail: Trail, followed: List<(Step, Land)>, last: Land }
+
+pub fn expect_shows(page: Page, canton: Canton, earlier: Date, later: Date, trails: [Trail] = []) {
+  walks = trails.map(trail => {
+    (last, followed) = canton.walk(trail)
+    Walk { trail, followed, last }
+  })
+
   brackets = canton.brackets(earlier, later)
   var lineages = List<List<Size>>(), numbers = List<Int>()
   for band in page.bands {
@@ -27,6 +35,7 @@ pub fn expect_shows(page: Page, canton: Canton, earlier: Date, later: Date) {
       }
 
       tracing.expect_changes()
+      tracing.expect_inks(walks)
       for bracket in drawing.brackets {
         members = brackets[bracket.number - 1]
         tracing.expect_enclosed(bracket, members)
@@ -198,7 +207,8 @@ fn Tracing.expect_junctions(self, step: Step) -> Int {
     }
   }
 
-  expect drawn.size == expected.size and Set.of(drawn) == Set.of(expected)
+  expect drawn.size == expected.size
+    and Set.of(drawn.map(stroke => Stroke { ..stroke, ink: :plain })) == Set.of(expected)
 
   // Rule 6. No other line lies between the partners.
   between = area_around(step.from.map(partner => @threads[partner].point_at(top)))
@@ -225,4 +235,100 @@ fn Tracing.expect_enclosed(self, bracket: Bracket, members: [Size]) {
     expect not @drawing.strokes.any(stroke => stroke.area().touches(side))
     expect not @drawing.arrows.any(arrow => area_around([arrow.from, arrow.tip]).touches(side))
   }
+}
+
+// Rule 13. With no walks, nothing may be marked.
+fn Tracing.expect_inks(self, walks: [Walk]) {
+  own_walks = walks.filter(walk => @threads.has(walk.trail.village))
+  if own_walks.is_empty() {
+    expect @drawing.strokes.all(stroke => stroke.ink is :plain)
+    expect not @drawing.arrows.any(arrow => arrow.is_followed)
+    return
+  }
+
+  var levels = Map<Int, Int>()
+  for step in @canton.steps.filter(step => step.from.any(id => @threads.has(id))) {
+    remark = step.change.written()
+    if @drawing.arrows.first_where(arrow => arrow.remark == remark) is some(arrow) {
+      levels[step.line] = arrow.from.y
+      expect arrow.is_followed
+        == own_walks.any(walk => walk.followed.any(((one, _)) => one.line == step.line))
+    } else {
+      levels[step.line] = @level_of(step)
+      @expect_branch_inks(step, own_walks)
+    }
+  }
+
+  for id, _ in @threads { @expect_line_inks(id, own_walks, levels) }
+}
+
+fn ink_of(land: Land, id: Size) -> Ink {
+  if (land.get(id) else return :plain) { :direct } else { :indirect }
+}
+
+fn strongest(inks: [Ink]) -> Ink { inks.max_by(ink => Int(ink)) else :plain }
+
+// A branch is marked as the party is that the walk enters it from.
+fn Tracing.expect_branch_inks(self, step: Step, walks: [Walk]) {
+  level = @level_of(step)
+  for branch in @drawing.strokes {
+    if branch.kind is not :junction or @next_level(branch.to.y) != level { continue }
+    giver = step.from.first_where(id => @threads[id].x_at(branch.from.y) == branch.from.x)
+      else panic("a branch has a giver")
+    taker = step.to.first_where(id => @threads[id].x_at(branch.to.y) == branch.to.x)
+      else panic("a branch has a taker")
+    expect branch.ink == strongest(walks.filter_map(walk => {
+      (_, land) = try walk.followed.first_where(((one, _)) => one.line == step.line)
+      ink_of(land, if walk.trail.is_back { taker } else { giver })
+    }))
+  }
+}
+
+// Looks at the line just below each row, clear of any name there, and expects its ink to change
+// nowhere else. `levels` has the height of each change, by its line in the register.
+fn Tracing.expect_line_inks(self, id: Size, walks: [Walk], levels: Map<Int, Int>) {
+  strokes = @threads[id].strokes
+  later_row = @band.rows.last_where(row => row.is_compared)
+  var inks = List<Ink>(), first_y: Int? = none
+  for row in @band.rows {
+    y = row.span.top + 9
+    stroke = strokes.first_where(stroke => stroke.from.y <= y < stroke.to.y) else continue
+    is_over = later_row is some(last) and last.span.top < y
+    expected = walks
+      .filter(walk => not is_over and @is_under_way(walk.trail, id, y, levels))
+      .map(walk => ink_of(walk.land_at(y, levels), id))
+    expect stroke.ink == strongest(expected)
+    inks.push(stroke.ink)
+    first_y = first_y else y
+  }
+
+  var drawn =
+    strokes.filter(stroke => first_y is some(y) and y < stroke.to.y).map(stroke => stroke.ink)
+  drawn.dedup()
+  inks.dedup()
+  expect drawn == inks
+}
+
+// Whether this height on the line is after its first date's changes, and before any that come after
+// its second date. A line that had no change on the first date begins at that date's compared row.
+fn Tracing.is_under_way(self, trail: Trail, id: Size, y: Int, levels: Map<Int, Int>) -> Bool {
+  if @canton.steps.any(
+    step => trail.second < step.change.date and levels.get(step.line) is some(level) and level < y
+  ) {
+    return false
+  }
+
+  row = @band.rows.last_where(row => row.span.top < y) else panic("it's below a row")
+  if row.date != trail.first { return trail.first < row.date }
+
+  own = @canton.steps.filter(
+    step => step.change.date == trail.first and (step.from.has(id) or step.to.has(id))
+  )
+  if own.is_empty() { return row.is_compared }
+  own.all(step => not (levels.get(step.line) is some(level) and y < level))
+}
+
+fn Walk.land_at(self, y: Int, levels: Map<Int, Int>) -> Land {
+  ahead = @followed.first_where(((step, _)) => (levels[step.line] < y) == @trail.is_back)
+  ahead?.1 else @last
 }
