@@ -189,6 +189,7 @@ proof fn past_stays_true(before: History, added: Event, after: History, date: Da
       after.municipalities[id].is_called(key, date) == was.is_called(key, date)
     }
   } by {
+    // All that the event did to it is dated after `date`.
     keeps_its_past(was, after.municipalities[id], after.latest, date)
   }
 }
