@@ -1,5 +1,5 @@
 #!/bin/sh
-# Runs registers the size of a whole country through both commands.
+# Runs registers the size of a whole country through each command.
 set -e
 
 # Writes a register of $1 villages in valleys of $2. In each valley they divide, merge with a
@@ -26,4 +26,14 @@ for valley in 10 3200; do
   "$PROGRAM" draw register --from 1900-01-01 --to 1950-01-01 -o picture.svg
   [ "$(grep -c "class='lineage" picture.svg)" = "$lineages" ]
   [ "$(grep -c 'class="bracket"' picture.svg)" = 3200 ]
+
+  # Village0's halves go to two towns, and each transfer in turn may pass its land further on.
+  "$PROGRAM" trace register Village0 -o traced
+  grep -q "^  On 19..-01-01: Town0 + Town$((valley - 1))$" traced
+
+  "$PROGRAM" trace register Town0 --back -o traced
+  grep -q '^  On 1850-01-01: Village0 + Village1$' traced
+
+  "$PROGRAM" draw register --trace Town0 --back -o picture.svg
+  [ "$(grep -c 'class="transfer followed"' picture.svg)" = "$(grep -c ' transfer ' traced)" ]
 done

@@ -31,6 +31,12 @@ expect_text saved 'On 1893-01-01: Wil'
 expect_exit 0 "$PROGRAM" draw register -o picture.svg
 expect_text picture.svg '1 lineage, 1 bracket'
 
+expect_exit 0 "$PROGRAM" trace register wil --back
+expect_text out 'Where Wil came from'
+
+expect_exit 0 "$PROGRAM" draw register --trace Oberwil -o picture.svg
+expect_text picture.svg 'What became of Oberwil'
+
 # However the register reaches the program, and by whatever name it's the output, it's kept.
 cp register copy
 ln register hard

@@ -24,3 +24,8 @@ expect_seen <<'END'
 END
 
 cat "$here/../examples/talberg.txt" "$here/tangle.txt" | expect_seen --from 1900-01-01 --to 1980-01-01
+
+# This has both marks on lines and on branches, a marked crossing, and a followed arrow.
+cat "$here/tangle.txt" - <<'END' | expect_seen --trace Talbergen --back
+1960-01-01 transfer Riedtal -> Talbergen
+END
