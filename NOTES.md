@@ -49,6 +49,7 @@ None.
 - A municipality that's reached both with and without a transfer is on the "On" line alone.
 - A trace back has a "New land" line for each municipality that it reaches and that a `found` brought in
   after the earlier date, even through a transfer. They're in the order of their founding.
+- If `--trace` is given twice, the last one counts, as with `--from` and `--to`.
 - Of a junction, only the branches that may carry the land are marked. A followed arrow always has the mark
   for transfers. Where paragraphs overlap, the mark for what's reached without a transfer wins.
 - On a paragraph's first date, a mark begins at the line's last change of that day, if it has one.

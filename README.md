@@ -6,14 +6,18 @@ around each smallest group that covers the same land on two dates.
     stet build && cp tmp/main tmp/lineage
     tmp/lineage draw examples/talberg.txt --from 1900-01-01 --to 1980-01-01 -o tmp/talberg.svg
     tmp/lineage compare examples/talberg.txt --only Oberwil
+    tmp/lineage trace examples/talberg.txt Oberwil
 
 `draw` makes the SVG, where pointing at a name, a dot or an arrow shows its entry and note.
 `compare` lists the same brackets as text, with the changes that tie each together.
+`trace` lists what became of one village, or where it came from.
 
 | Option | Meaning |
 |-|-|
 | `--from`, `--to` | The two dates. By default they're the register's first and last. |
-| `--only NAME` | Just the lineages in which a municipality has ever had this name. It can be repeated. |
+| `--only NAME` | Just the lineages in which a municipality has ever had this name. It can be repeated. Not for `trace`. |
+| `--trace NAME` | For `draw`: one more `--only`, which also marks what `trace` follows. |
+| `--back` | For `trace` or `--trace`: where the village came from. |
 | `-o FILE` | Save the output instead of printing it. |
 
 The exit code is 1 if the register is refused, 2 for a bad request, and 3 if the output can't be
@@ -47,6 +51,26 @@ It's UTF-8 text, in a file or, with `-`, on standard input.
 - To share a municipality out among its neighbors, transfer land to all but one of them, and then
   merge it into the last.
 
+## Tracing a village
+    What became of Egg
+      On 1850-01-01: Egg
+        1893-01-01 merge Au + Egg -> Au
+        1911-04-01 transfer Au -> Moos: a field
+      On 1911-04-01: Au
+      Through transfers: Moos
+
+Each municipality that has the name on some day between the dates gets a paragraph. It runs from the
+first such day to the later date, or with `--back` from the earlier date to the last such day. It lists
+the changes that may have carried the village's land, and who may hold it at the other end. Those that
+are reached only through transfers are listed apart. A trace back also names any that it reaches and
+that were founded on new land. If no municipality has the name on any of those days, that's a bad request.
+
+**The register can't say which part of a municipality was divided off or transferred,** so all that may
+hold the land are listed. Above, the field that went to Moos may never have been Egg's.
+
+In the picture, what's reached without a transfer is heavy and magenta. What's reached only through
+transfers, including their arrows, is heavy, black and dashed.
+
 ## What's proved, and what's tested
 Proved of reading and replaying a register:
 - If its lines can be read, each becomes exactly one entry, unless it's blank, a comment or the
@@ -68,8 +92,14 @@ Proved for every register that's accepted, and any two dates:
 - Every municipality is in exactly one lineage, no land ever passes between two lineages, and no
   lineage could be split without that happening.
 
+Proved of a trace, from any municipality and between any two dates:
+- It reaches just those that a chain of changes between the dates, taken in order, could have carried
+  the land to, or in a trace back from. They count as reached only through transfers exactly if every
+  such chain has a transfer.
+- A's trace reaches B exactly when B's trace back reaches A, and they agree on whether it takes a transfer.
+
 The proofs are about runs that finish, and don't rule out a crash. They stop at the lists of each
-bracket's and each lineage's members. The rest is only tested:
+bracket's and each lineage's members, and of those that a trace reaches. The rest is only tested:
 - **By examples:** reading the date, verb and names within a line, which spellings count as the same
   name, the wording of refusals, the default dates and the exit codes. Saving is also tried with
   simulated crashes and disk failures, and with a register that's saved there during the run.
@@ -84,6 +114,10 @@ bracket's and each lineage's members. The rest is only tested:
   - Which line and name are refused after a clerk's slip.
   - All that `compare` prints, with and without `--only`, including which brackets gain land, and
     which names it refuses because their lineages begin too late.
+  - All that `trace` prints or refuses: who is traced and from which day, which changes are listed, and
+    the names of those reached that exist on the other date.
+  - That `draw --trace` marks just the lines, branches and arrows that are followed, each with the
+    right mark and for the right time, and lays the picture out as `--only` does.
   - That each bracket in the picture has the number and the names that `compare` gives it.
   - The finished SVG, read back by its coordinates. Each line runs unbroken from its founding to its
     end, each junction and arrow links its own parties, and partners lie side by side. Each name,
@@ -91,7 +125,7 @@ bracket's and each lineage's members. The rest is only tested:
     just its own municipalities, and nothing crosses its sides.
 - **By the picture's own style sheet** (src/paint.tests), on the example and on made-up registers: that
   each line, arrow, bracket and name is painted, with a contrast of at least 2 to 1 to what's behind it.
-- **In Chromium** (test/seen.sh, which is skipped without it), on two pictures: that each of those
+- **In Chromium** (test/seen.sh, which is skipped without it), on three pictures: that each of those
   shows in the pixels, as does every letter.
 
 How wide a name is in the viewer's font is an estimate, so a long run of very wide letters, such as
