@@ -1,7 +1,9 @@
 # Notes
 
 ## Open questions about the spec
-None.
+- Is a taller row right for a day whose changes can't all be level with its date? Rule 14 asks for one
+  level, but a municipality that's made and ended on one day would then have no line (rule 2), and one name
+  or arrow could hide another (rule 10). Rules 2 and 10 win: just those changes go lower in the same row.
 
 ## Rules that must always hold
 1. No event involves a municipality before its founding or after its end. Such an event is refused.
@@ -18,6 +20,8 @@ None.
 12. Between the same two dates, A's trace lists B exactly when B's trace back lists A, and "Through
     transfers" agrees.
 13. The picture marks exactly what the trace follows.
+14. The changes of one day stand beside one date in the margin, and no change stands beside another day's
+    date.
 
 ## Other rules
 - Names match whatever their case and spacing, and however an accent was typed. Accents count.
@@ -40,6 +44,14 @@ None.
 - A bracket has the same number in the text and the picture, with or without `--only`.
 - The same register and options always give the same picture.
 - A transfer's parties needn't be neighbors in the picture. Its arrow passes over any lines between.
+- A day's mergers, divisions, renamings and transfers share one row, in all the lineages that lie side by
+  side. Its `found` lines have a row above that, and a compared date has a bold row below it.
+- A change is level with its date, unless it has to go on a lower tier of the row:
+  - It comes after another change of that day to one of its municipalities. Two transfers can still be level
+    if neither hides the other, and then may share a tail, but the later one is never the higher.
+  - Its arrow would run behind a name or along another arrow. It may pass a dot.
+- Lines that have to cross after a division do so on a lower tier. A brace in the margin ties a row's tiers
+  to its date.
 - Each municipality that's called NAME on some day between the dates, both included, gets one paragraph
   of a trace, even if it loses the name and gets it back. They're in order of the first such day, or in a
   trace back the last. A name that's given and lost within one day is on no day.
