@@ -94,7 +94,7 @@ fn Canvas.paint(edit self, element: Element, parent_role: Str, take style: Style
     (_, "path.edge") => if style.color("stroke") is some(stroke) {
       @add_ground(extent(element), stroke, 1.0)
     }
-    (_, "path.line" | "circle.dot") | ("g.transfer", "line") | ("g.bracket", "path") => {
+    (_, "path.line" | "circle.dot") | ("g.transfer", "line") | ("g.bracket" | "g.day", "path") => {
       expect style.has_clear_stroke()
       @expect_contrast(extent(element), style.color("stroke"), 1.0)
     }

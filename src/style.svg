@@ -6,6 +6,7 @@ svg { font: 12px Helvetica, Arial, "Liberation Sans", sans-serif; fill: #2b2a28 
 .warning { fill: #a3261c }
 .rule { stroke: #b9b2a3 }
 .day line { stroke: #ebe6da }
+.day path { fill: none; stroke: #6b665c; stroke-width: 1.5 }
 .compared text { font-weight: bold }
 .compared line { stroke: #8d8676; stroke-dasharray: 2 3 }
 .color0 { color: #1d5f8a }

@@ -1,9 +1,10 @@
 // Sets the figures side by side on shelves, each with its own timeline, and writes them as SVG.
 import markup
+import time { Date }
 import ./brackets { Period }
 import ./figure { Arrow, Curve, Figure, Frame, Label, Shapes, label_height, label_width }
 import ./marks { Mark }
-import ./timeline { Timeline }
+import ./timeline { Phase, Timeline }
 import ./traces { Query }
 
 const margin = 24
@@ -137,18 +138,29 @@ fn axis(rows: Timeline, top: Int, width: Int) -> Html {
   parts.push(
     "<line class='rule' x1='{margin}' x2='{width - margin}' y1='{top - 12}' y2='{top - 12}'/>\n"
   )
-  for slot, y in rows.levels {
-    if slot.phase is :afterward { continue }
-
-    is_compared = slot.phase is :earlier_date | :later_date
-    kind = if is_compared { "compared" } else { "day" }
-    parts.push("""
-      <g class="{kind}"><text x="{margin}" y="{y + 4}">{slot.date}</text><line x1="{margin + 78}" x2="{width - margin}" y1="{y}" y2="{y}"/></g>
-
-      """)
+  var tiers = Map<(Date, Phase), List<Int>>()
+  for slot, y in rows.levels { tiers.get_or_insert((slot.date, slot.phase), []).push(y) }
+  for (date, phase), levels in tiers {
+    if phase is not :afterward { parts.push(row(date, phase, levels, width)) }
   }
 
   Html.join(parts)
+}
+
+// The date is written once, and a brace ties any lower tiers to it.
+fn row(date: Date, phase: Phase, levels: [Int], width: Int) -> Html {
+  (left, top, bottom) = (margin + 78, levels[0], levels[levels.size - 1])
+  kind = if phase is :earlier_date | :later_date { "compared" } else { "day" }
+  lines = levels.map(y => guide(left, width - margin, y))
+  brace: Html = if top < bottom { "<path d='M{left} {top}h-8V{bottom}h8'/>" } else { "" }
+  """
+    <g class="{kind}"><text x="{margin}" y="{top + 4}">{date}</text>{lines}{brace}</g>
+
+    """
+}
+
+fn guide(left: Int, right: Int, y: Int) -> Html {
+  "<line x1=\"{left}\" x2=\"{right}\" y1=\"{y}\" y2=\"{y}\"/>"
 }
 
 fn lineage(shapes: Shapes, left: Int, bottom: Int, color: Int) -> Html {

@@ -1,4 +1,5 @@
 import random
+import time { Date }
 import ./model
 import ./paint
 import ./plots
@@ -30,7 +31,8 @@ fn expect_axis_in_order(band: Band, period: Period) {
   for row in band.rows {
     y = row.span.top
     expect above < y and row.span.bottom == y
-    expect row.date_at.x < row.span.left and y < row.date_at.y < y + label_height / 2
+    expect row.date_at.x < row.span.left
+    expect row.tier > 0 or y < row.date_at.y < y + label_height / 2
     above = y + label_height
   }
 }
@@ -47,6 +49,31 @@ fn expect_on_own_row(band: Band, at: viewer.Point, remark: Str, is_compared: Boo
   }
 }
 
+// Rule 14. A date is written once for its foundings and once for its changes, in that order, and
+// for nothing else unless it's compared.
+fn expect_dates_once(band: Band) {
+  var seen = List<(Int, Text)>()
+  for drawing in band.drawings {
+    for mark in drawing.marks {
+      if not mark.is_compared { seen.push((mark.at.y, mark.remark)) }
+    }
+
+    for one in drawing.arrows { seen.push((one.from.y, one.remark)) }
+  }
+
+  dated = band.rows.filter(row => row.tier == 0 and not row.is_compared)
+  kinds = seen.map(((y, remark)) => {
+    date = Date.parse(remark[..10]) else panic("a remark begins with its date")
+    (y, (date, not remark[10..].starts_with(" found ")))
+  })
+
+  rows = Set.of(kinds.map(((_, kind)) => kind)).keys().sorted()
+  expect dated.map(row => row.date) == rows.map(((date, _)) => date)
+  for (y, kind) in kinds {
+    expect dated.find_last_where(row => row.span.top <= y) == rows.find(kind)
+  }
+}
+
 fn expect_apart(areas: [Area]) {
   for at, area in areas { expect not areas[..at].any(other => other.touches(area)) }
 }
@@ -55,6 +82,7 @@ fn expect_laid_out(page: Page, period: Period) {
   expect page.heading.all(((at, _)) => at.y < page.bands[0].top)
   for number, band in page.bands {
     expect_axis_in_order(band, period)
+    expect_dates_once(band)
     expect_apart(band.drawings.map(drawing => drawing.area()))
 
     bottom = page.bands.get(number + 1)?.top else page.height

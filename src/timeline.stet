@@ -1,11 +1,11 @@
 // The rows that run down the page. Lineages that are drawn side by side share one timeline.
 //
-// It isn't to scale: each change gets a row, however close it is to the next, and a quiet stretch
-// only adds a little room.
+// It isn't to scale: each day's changes get a row, however close it is to the next, and a quiet
+// stretch only adds a little room.
 import time { Date }
 import ./storyline { Plot, Stage }
 
-// The parts of one day, in order, with the room that a row needs above and below its own level.
+// The parts of one day, in order, with the room that a tier needs above and below its own level.
 pub table Phase | above: Int | below: Int {
   founding      | 12         | 12
   change        | 42         | 10
@@ -16,8 +16,8 @@ pub table Phase | above: Int | below: Int {
 
 const most_quiet_room = 30
 
-// A row's place in time. `index` counts a lineage's changes within one day.
-pub data Slot { date: Date, phase: Phase, index: Int = 0 }
+// A date and a phase make a row. Its first tier is level with its date, and any others lie below.
+pub data Slot { date: Date, phase: Phase, tier: Int = 0 }
 
 pub data Timeline { levels: Map<Slot, Int>, bottom: Int }
 
@@ -33,7 +33,7 @@ pub fn slots_of(plot: Plot, stages: [Stage]) -> List<Slot> {
 
     var slot = Slot { date: plot.date_of(stage.turn), phase }
     if slots.last() is some(last) and last.date == slot.date and last.phase == phase {
-      slot.index = last.index + 1
+      slot.tier = last.tier + 1
     }
 
     slots.push(slot)
@@ -44,7 +44,7 @@ pub fn slots_of(plot: Plot, stages: [Stage]) -> List<Slot> {
 
 // Gives each slot a level, from `top` downward. `levels` lists them in that order.
 pub fn Timeline.new(slots: [Slot], top: Int) -> Timeline {
-  var in_order = slots.sorted_by(slot => (slot.date, Int(slot.phase), slot.index))
+  var in_order = slots.sorted_by(slot => (slot.date, Int(slot.phase), slot.tier))
   in_order.dedup()
 
   var levels = Map<Slot, Int>(), y = top

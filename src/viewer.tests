@@ -6,8 +6,9 @@ import time { Date }
 pub data Point { x: Int, y: Int }
 pub data Area { left: Int, top: Int, right: Int, bottom: Int }
 
-// A dated row of the axis. Its date is written at `date_at`, and its line covers `span`.
-pub data Row { date: Date, is_compared: Bool, date_at: Point, span: Area }
+// One tier of a row of the axis, whose line covers `span`. The row's date is written at `date_at`,
+// which is beside its first tier.
+pub data Row { date: Date, is_compared: Bool, tier: Size, date_at: Point, span: Area }
 
 // `onward` is the dotted end of a line that's still going.
 pub type StrokeKind = straight | junction | crossing | onward
@@ -77,7 +78,7 @@ pub fn view(source: Str) -> Page {
       "text.title" | "text.legend" => page.heading.push((element.point("x", "y"), element.text))
       "path.line" => page.samples.push(read_sample(element))
       "line.rule" => page.bands.push(Band { top: element.number("y1") })
-      "g.day" | "g.compared" => page.bands[page.bands.size - 1].rows.push(read_row(element))
+      "g.day" | "g.compared" => page.bands[page.bands.size - 1].rows.extend(read_tiers(element))
       "g.lineage" => page.bands[page.bands.size - 1].drawings.push(read_drawing(element))
       else => panic("the page has an unknown element")
     }
@@ -86,14 +87,25 @@ pub fn view(source: Str) -> Page {
   page
 }
 
-fn read_row(group: Element) -> Row {
-  [text, line] = group.children else panic("a row is a date and a line")
-  Row {
+// A row is a date, a line for each tier and, if there are several, a brace from the first to the
+// last.
+fn read_tiers(group: Element) -> List<Row> {
+  text = group.children[0]
+  spans = group.children
+    .filter(element => element.role() == "line")
+    .map(line => area_around([line.point("x1", "y1"), line.point("x2", "y2")]))
+  braces = group.children[1 + spans.size..].map(brace => area_around(brace.path()))
+  (first, last) = (spans[0], spans[spans.size - 1])
+  expect braces.map(brace => (brace.top, brace.right, brace.bottom))
+    == if spans.size == 1 { [] } else { [(first.top, first.left, last.top)] }
+
+  List.filled_by(spans.size, tier => Row {
     date: Date.parse(text.text) else panic("a row has a date"),
     is_compared: group.has_class("compared"),
+    tier,
     date_at: text.point("x", "y"),
-    span: area_around([line.point("x1", "y1"), line.point("x2", "y2")]),
-  }
+    span: spans[tier],
+  })
 }
 
 fn read_drawing(group: Element) -> Drawing {
