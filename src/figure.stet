@@ -114,16 +114,16 @@ pub fn Figure.shapes(self, rows: Timeline, query: Query? = none) -> Shapes {
 // For each event, the height at which its branches or its arrow meet a line that runs on through
 // it.
 fn Figure.event_levels(self, rows: Timeline) -> List<Int> {
-  var levels = List<Int>()
+  var levels = List.filled(@plot.lineage.events.size, 0)
   for number, stage in @stages {
     if stage.is_crossing { continue }
     :event(at) = stage.turn else continue
     y = rows.levels[@slots[number]]
-    levels.push(match @plot.lineage.events[at].entry.kind {
+    levels[at] = match @plot.lineage.events[at].entry.kind {
       :merger => y - bend_end
       :division => y - bend_start
       :founding | :renaming | :transfer => y
-    })
+    }
   }
 
   levels

@@ -102,10 +102,12 @@ fn Days.start(self, line: Line, day: Date) -> Int {
   @last_changes.get((line, day)) else @rows.levels[Slot { date: day, phase: :earlier_date }]
 }
 
-// A paragraph only ends before the later date on the eve of a change.
+// A paragraph only ends before the later date on the eve of a change. The next day's changes
+// needn't be drawn in the order in which they're written, so it ends at the highest.
 fn Days.end(self, day: Date) -> Int {
   if day == @plot.period.later { return @rows.levels[Slot { date: day, phase: :later_date }] }
-  @levels[@plot.lineage.events.partition_point(event => event.date() <= day)]
+  next = @plot.lineage.events.partition_point(event => event.date() <= day)
+  @levels[next..].min() else panic("a change follows")
 }
 
 // The line's mark between this height and the next.

@@ -8,6 +8,7 @@
 import time { Date }
 import ./brackets { Period }
 import ./groups { Groups }
+import ./history { Event }
 import ./lineages { Line, Lineage }
 
 // The bracket that a line is in. One that's in none has to stay outside all of them.
@@ -16,11 +17,17 @@ pub type Enclosure = bracket(Size) | outside
 // What happens, which is an event by its position in the lineage, or one of the compared dates.
 pub type Turn = event(Size) | earlier_date | later_date
 
+// Turns of one day that can be drawn side by side. Any transfers come last.
+pub type Round = List<Turn>
+
 // One step down the page: from position `at`, the lines `above` give way to the lines `below`.
-// A crossing has the same lines in another order, and comes straight after the turn that it names.
+// A crossing has the same lines in another order, and comes after the round that ends with its
+// turn.
 pub data Stage {
   turn: Turn,
   is_crossing: Bool = false,
+  // Whether it's in the same round as the stage before it.
+  continues_round: Bool = false,
   at: Size = 0,
   above: List<Line> = [],
   below: List<Line> = [],
@@ -29,15 +36,40 @@ pub data Stage {
 pub data Storyline { start: List<Line>, stages: List<Stage> }
 
 // All that the order of a lineage's lines depends on.
-pub data Plot { lineage: Lineage, period: Period, enclosures: List<Enclosure>, turns: List<Turn> }
+pub data Plot { lineage: Lineage, period: Period, enclosures: List<Enclosure>, rounds: List<Round> }
 
 pub fn Plot.new(take lineage: Lineage, period: Period, found: Groups) -> Plot {
   enclosures =
     lineage.ids.map(id => found.group_of[id].map(n => Enclosure.bracket(n)) else Enclosure.outside)
-  var turns = List.filled_by(lineage.events.size, at => Turn.event(at))
-  turns.insert(lineage.events.count(event => event.date() <= period.later), :later_date)
-  turns.insert(lineage.events.count(event => event.date() <= period.earlier), :earlier_date)
-  Plot { lineage, period, enclosures, turns }
+  var plot = Plot { lineage, period, enclosures, rounds: rounds_of(lineage.events) }
+  for turn in [Turn.earlier_date, Turn.later_date] {
+    at = plot.rounds.count(round => plot.date_of(round[0]) <= plot.date_of(turn))
+    plot.rounds.insert(at, [turn])
+  }
+
+  plot
+}
+
+// Puts each event in the first round of its day that's after the earlier changes to its parties.
+// Otherwise a line could end before it began, or one change could hide another.
+fn rounds_of(events: [Event]) -> List<Round> {
+  var rounds = List<Round>(), first_of_day = 0, free_from = Map<Line, Int>()
+  for at, event in events {
+    if at > 0 and events[at - 1].date() != event.date() { first_of_day = rounds.size }
+
+    parties = event.from + event.to
+    var number = first_of_day
+    for line in parties { number = max(number, free_from.get(line) else 0) }
+    for line in parties { free_from[line] = number + 1 }
+    if number == rounds.size { rounds.push([]) }
+    rounds[number].push(:event(at))
+  }
+
+  for edit round in rounds {
+    round.sort_by(turn => turn is :event(at) and events[at].entry.kind is :transfer)
+  }
+
+  rounds
 }
 
 pub fn Plot.date_of(self, turn: Turn) -> Date {
@@ -55,24 +87,28 @@ pub fn tell(plot: Plot, ranking: [Line]) -> Storyline {
 
   var order = ranking.filter(line => plot.lineage.municipalities[line].ended is none)
   var stages = List<Stage>()
-  for turn in reverse plot.turns {
-    match turn {
-      :earlier_date => stages.push(Stage { turn })
-      :later_date => {
-        undo_crossing(edit order, edit stages, turn, 0, by_bracket(order, plot.enclosures))
-        stages.push(Stage { turn })
+  for round in reverse plot.rounds {
+    // Lines only cross below a whole round, so that nothing comes between its changes.
+    last = round[round.size - 1]
+    for turn in reverse round {
+      if turn is :later_date {
+        undo_crossing(edit order, edit stages, last, 0, by_bracket(order, plot.enclosures))
+      } else if turn is :event(number) and plot.lineage.events[number].entry.kind is :division {
+        bring_together(edit order, edit stages, last, plot.lineage.events[number].to)
       }
-      :event(number) => {
-        event = plot.lineage.events[number]
-        if event.entry.kind is :transfer {
-          stages.push(Stage { turn })
-          continue
-        }
+    }
 
-        at = bring_together(edit order, edit stages, turn, event.to)
+    for position, turn in reverse round {
+      continues_round = position > 0
+      if turn is :event(number) and plot.lineage.events[number].entry.kind is not :transfer {
+        event = plot.lineage.events[number]
+        at = leftmost(order, event.to)
         above = event.from.sorted_by(line => rank[line])
-        stages.push(Stage { turn, at, above, below: order[at..at + event.to.size] })
-        splice(edit order, at, event.to.size, above)
+        below = copy order[at..at + event.to.size]
+        splice(edit order, at, below.size, above)
+        stages.push(Stage { turn, continues_round, at, above, below })
+      } else {
+        stages.push(Stage { turn, continues_round })
       }
     }
   }
@@ -102,22 +138,27 @@ fn undo_crossing(
   splice(edit order, at, above.size, above)
 }
 
-// Moves `lines` beside the middle one of them, and returns the position of the first. Nothing moves
-// outside the stretch that they cover, so a bracket that has them all stays in one piece.
-fn bring_together(
-  edit order: List<Line>,
-  edit stages: List<Stage>,
-  turn: Turn,
-  lines: [Line],
-) -> Size {
-  places = lines.map(line => order.find(line) else panic("a line is there until its end")).sorted()
+pub fn place_of(order: [Line], line: Line) -> Size {
+  order.find(line) else panic("a line is there until its end")
+}
+
+// The position of the first of these lines, which lie together.
+fn leftmost(order: [Line], lines: [Line]) -> Size {
+  var at = place_of(order, lines[0])
+  while at > 0 and lines.has(order[at - 1]) { at -= 1 }
+  at
+}
+
+// Moves `lines` beside the middle one of them. Nothing moves outside the stretch that they cover,
+// so a bracket that has them all stays in one piece. So do the parts of any other division.
+fn bring_together(edit order: List<Line>, edit stages: List<Stage>, turn: Turn, lines: [Line]) {
+  places = lines.map(line => place_of(order, line)).sorted()
   (first, middle, last) = (places[0], places[places.size / 2], places[places.size - 1])
-  if last - first + 1 == lines.size { return first }
+  if last - first + 1 == lines.size { return }
 
   left = order[first..middle].filter(line => not lines.has(line))
   right = order[middle..last].filter(line => not lines.has(line))
   undo_crossing(edit order, edit stages, turn, first, left + places.map(at => order[at]) + right)
-  first + left.size
 }
 
 // Puts each bracket's lines together, around their average position.

@@ -39,6 +39,19 @@ test "lines cross after the later date to let a bracket stay whole" {
   expect orders(text, 1860, 1870) == ["ABC", "D"]
 }
 
+test "a change waits for a later round only if one of its parties has changed that day" {
+  text = """
+    1850-01-01 found A + B + C + D + E
+    1860-01-01 transfer D -> E
+    1860-01-01 merge A + B -> X
+    1860-01-01 rename X -> Y
+    1860-01-01 divide C -> C1 + C2
+    1860-01-02 merge Y + C1 + D -> Z
+    """
+  expect plots.of(text, 1850, 1860)[0].rounds.map(round => round.map(turn => "{turn}").join(" "))
+    == ["earlier_date", "event(1) event(3) event(0)", "event(2)", "later_date", "event(4)"]
+}
+
 fn expect_brackets_whole(plot: Plot, order: [Line]) {
   var runs = order.map(line => plot.enclosures[line])
   runs.dedup()
@@ -57,7 +70,7 @@ test "whatever the ranking, partners are side by side and brackets are whole" (
     lines = plot.lineage.municipalities
     expect story.start.sorted() == as_founded(plot).filter(line => lines[line].is_original)
     expect story.stages.filter(stage => not stage.is_crossing).map(stage => stage.turn)
-      == plot.turns
+      == plot.rounds.flat_map(round => round)
 
     var order = copy story.start, is_in_period = false
     for stage in story.stages {

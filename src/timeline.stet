@@ -21,7 +21,7 @@ pub data Slot { date: Date, phase: Phase, tier: Int = 0 }
 
 pub data Timeline { levels: Map<Slot, Int>, bottom: Int }
 
-// Returns a slot for each stage. They're all different, and in order.
+// Returns a slot for each stage. A round's mergers, divisions and renamings share one.
 pub fn slots_of(plot: Plot, stages: [Stage]) -> List<Slot> {
   var slots = List<Slot>()
   for stage in stages {
@@ -33,7 +33,8 @@ pub fn slots_of(plot: Plot, stages: [Stage]) -> List<Slot> {
 
     var slot = Slot { date: plot.date_of(stage.turn), phase }
     if slots.last() is some(last) and last.date == slot.date and last.phase == phase {
-      slot.tier = last.tier + 1
+      is_arrow = stage.turn is :event(at) and plot.lineage.events[at].entry.kind is :transfer
+      slot.tier = if stage.continues_round and not is_arrow { last.tier } else { last.tier + 1 }
     }
 
     slots.push(slot)

@@ -35,6 +35,7 @@ pub fn expect_shows(page: Page, canton: Canton, earlier: Date, later: Date, trai
       }
 
       tracing.expect_changes()
+      tracing.expect_tiers()
       tracing.expect_inks(walks)
       for bracket in drawing.brackets {
         members = brackets[bracket.number - 1]
@@ -113,9 +114,13 @@ fn first_remark(place: Place) -> Text {
   change.written()
 }
 
-// The height at which a merger, a division or a renaming is marked.
+// The height of a change's arrow, or of its dots and names.
 fn Tracing.level_of(self, step: Step) -> Int {
   remark = step.change.written()
+  if @drawing.arrows.first_where(arrow => arrow.remark == remark) is some(arrow) {
+    return arrow.from.y
+  }
+
   levels = Set.of(@drawing.marks.filter(mark => mark.remark == remark).map(mark => mark.at.y))
   [level] = levels.keys() else panic("a change is marked in one row")
   level
@@ -191,12 +196,19 @@ fn Tracing.expect_arrow(self, step: Step) {
   expect (arrow.tip.x - @threads[step.to[0]].point_at(arrow.tip.y).x).abs() <= 2
 }
 
+// The junction strokes that lead into the change's own marks, which may have others beside them.
+fn Tracing.branches_of(self, step: Step) -> List<Stroke> {
+  level = @level_of(step)
+  @drawing.strokes.filter(
+    stroke => stroke.kind is :junction
+      and @next_level(stroke.to.y) == level
+      and step.to.any(id => @threads[id].x_at(level) == stroke.to.x)
+  )
+}
+
 // Returns how many strokes the change is drawn with.
 fn Tracing.expect_junctions(self, step: Step) -> Int {
-  level = @level_of(step)
-  drawn = @drawing.strokes.filter(
-    stroke => stroke.kind is :junction and @next_level(stroke.to.y) == level
-  )
+  drawn = @branches_of(step)
   (top, bottom) = (drawn[0].from.y, drawn[0].to.y)
 
   var expected = List<Stroke>()
@@ -214,6 +226,27 @@ fn Tracing.expect_junctions(self, step: Step) -> Int {
   between = area_around(step.from.map(partner => @threads[partner].point_at(top)))
   expect @places_touching(between) == step.from.sorted()
   drawn.size
+}
+
+// A municipality's changes go down the page in their order, and a change is level with its date
+// unless that forbids it.
+fn Tracing.expect_tiers(self) {
+  steps = @canton.steps.filter(step => step.from.any(id => @threads.has(id)))
+  levels = steps.map(step => @level_of(step))
+  for at, step in steps {
+    row = @band.rows.last_where(
+      row => row.date == step.change.date and row.tier == 0 and not row.is_compared
+    ) else panic("the day has a row")
+
+    var is_forced_down = step.change.verb == "transfer"
+    for before, other in steps[..at] {
+      if not (other.from + other.to).any(id => step.from.has(id) or step.to.has(id)) { continue }
+      expect levels[before] < levels[at]
+      if other.change.date == step.change.date { is_forced_down = true }
+    }
+
+    expect is_forced_down or levels[at] == row.span.top
+  }
 }
 
 fn Tracing.places_touching(self, area: Area) -> List<Size> {
@@ -248,13 +281,12 @@ fn Tracing.expect_inks(self, walks: [Walk]) {
 
   var levels = Map<Int, Int>()
   for step in @canton.steps.filter(step => step.from.any(id => @threads.has(id))) {
+    levels[step.line] = @level_of(step)
     remark = step.change.written()
     if @drawing.arrows.first_where(arrow => arrow.remark == remark) is some(arrow) {
-      levels[step.line] = arrow.from.y
       expect arrow.is_followed
         == own_walks.any(walk => walk.followed.any(((one, _)) => one.line == step.line))
     } else {
-      levels[step.line] = @level_of(step)
       @expect_branch_inks(step, own_walks)
     }
   }
@@ -270,9 +302,7 @@ fn strongest(inks: [Ink]) -> Ink { inks.max_by(ink => Int(ink)) else :plain }
 
 // A branch is marked as the party is that the walk enters it from.
 fn Tracing.expect_branch_inks(self, step: Step, walks: [Walk]) {
-  level = @level_of(step)
-  for branch in @drawing.strokes {
-    if branch.kind is not :junction or @next_level(branch.to.y) != level { continue }
+  for branch in @branches_of(step) {
     giver = step.from.first_where(id => @threads[id].x_at(branch.from.y) == branch.from.x)
       else panic("a branch has a giver")
     taker = step.to.first_where(id => @threads[id].x_at(branch.to.y) == branch.to.x)

@@ -3,7 +3,7 @@
 import random
 import ./history { Event }
 import ./lineages { Line }
-import ./storyline { Plot, Storyline, splice }
+import ./storyline { Plot, Storyline, place_of, splice }
 
 // The search gives up after this many tries for each line have brought no gain. In a large lineage
 // it stops sooner, when its tries have visited about `search_work` places in all.
@@ -18,7 +18,7 @@ pub fn best_storyline(plot: Plot) -> Storyline {
 
   count = ranking.size
   var last_gain = 0
-  for attempt in 0..search_work / (count * plot.turns.size) {
+  for attempt in 0..search_work / (count * plot.rounds.sum(round => round.size)) {
     if least == 0 or attempt - last_gain > patience_per_line * count { break }
 
     candidate = varied(ranking, edit rng)
@@ -63,10 +63,6 @@ fn clutter(plot: Plot, story: Storyline) -> Int {
   }
 
   total
-}
-
-fn place_of(order: [Line], line: Line) -> Int {
-  order.find(line) else panic("a line is there until its end")
 }
 
 // A first guess. Each line starts as a chain of its own, and each event joins its parties' chains
