@@ -33,6 +33,8 @@ type Walk {
   neighbors: List<(Int, Int)> = [],
   is_in_period: Bool = false,
   fences: Map<(Enclosure, Enclosure), TrackId> = Map(),
+  // For each track that has come out of a change in this round, the outermost two that went in.
+  sources: Map<TrackId, (TrackId, TrackId)> = Map(),
 }
 
 // Each line is given `half_widths[line]` of room on both sides, for its names.
@@ -45,6 +47,7 @@ pub fn place(plot: Plot, story: Storyline, half_widths: [Int]) -> Placement {
   walk.keep_apart(plot, 0, walk.order.size)
 
   for number, stage in story.stages {
+    if not stage.continues_round { walk.sources = Map() }
     if stage.is_crossing or stage.turn is :event(_) {
       walk.follow(number, stage, half_widths)
       walk.keep_apart(plot, stage.at, stage.at + stage.below.size)
@@ -96,7 +99,22 @@ fn Walk.follow(edit self, number: Size, stage: Stage, half_widths: [Int]) {
     }
   }
 
+  if not below.is_empty() { @keep_junctions_apart(stage.at, above, below) }
   splice(edit @order, stage.at, above.size, below)
+}
+
+// A round's junctions are level, and their branches can be almost flat. So none may reach in under
+// the lines that went into its neighbor, or the two would run together.
+fn Walk.keep_junctions_apart(edit self, at: Size, above: [TrackId], below: [TrackId]) {
+  if @order.get(at - 1) is some(left) and @sources.get(left) is some((_, last)) {
+    @neighbors.push((last, below[0]))
+  }
+
+  if @order.get(at + above.size) is some(right) and @sources.get(right) is some((first, _)) {
+    @neighbors.push((below[below.size - 1], first))
+  }
+
+  for track in below { @sources[track] = (above[0], above[above.size - 1]) }
 }
 
 // The most lines that are in the same order above and below the stage, and so needn't bend.

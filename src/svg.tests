@@ -143,6 +143,32 @@ test "a traced picture keeps the rules, and marks just what the model follows" (
   )
 }
 
+// Each line is a year, a verb, and the names on either side of the arrow.
+fn changes_of(lines: [(Int, Str, Str, Str)]) -> List<Change> {
+  List.filled_by(lines.size, at => {
+    (year, verb, from, to) = lines[at]
+    Change {
+      date: new_year(year),
+      verb,
+      from: from.words().map(name => copy name),
+      to: to.words().map(name => copy name),
+      note: "decree {at}",
+    }
+  })
+}
+
+test "a wide merger and a wide division beside it don't run together" {
+  reform = [(1860, "merge", "A B C D E F G H", "X"), (1860, "divide", "M", "N O P Q R S T U")]
+  first = each(0, 1)
+  changes = changes_of([
+    (1850, "found", "", "A B C D E F G H M"),
+    reform[first],
+    reform[1 - first],
+    (1870, "merge", "X N O P Q R S T U", "Z"),
+  ])
+  _ = checked_page(changes, Period { earlier: new_year(1850), later: new_year(each(1860, 1870)) })
+}
+
 // Each name is given, lost or given again among other changes of the same day.
 test "marks begin and end between the right changes" {
   lines = [
@@ -160,19 +186,8 @@ test "marks begin and end between the right changes" {
     (1890, "transfer", "Y", "X"),
     (1900, "merge", "X A", "Y2"),
   ]
-  changes = List.filled_by(lines.size, at => {
-    (year, verb, from, to) = lines[at]
-    Change {
-      date: new_year(year),
-      verb,
-      from: from.words().map(name => copy name),
-      to: to.words().map(name => copy name),
-      note: "decree {at}",
-    }
-  })
-
   period = Period { earlier: new_year(each(1850, 1860, 1862)), later: new_year(each(1870, 1900)) }
-  _ = checked_page(changes, period, Query {
+  _ = checked_page(changes_of(lines), period, Query {
     name: each("A", "B", "X"),
     direction: each(:forward, :back),
   })

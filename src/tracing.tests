@@ -178,9 +178,15 @@ fn Tracing.expect_changes(self) {
   expect @drawing.arrows.size == transfers.size
   for step in transfers { @expect_arrow(step) }
 
-  var junction_count = 0
+  var junction_count = 0, areas = List<Area>()
   for step in steps.filter(step => step.change.verb == "merge" or step.change.verb == "divide") {
     junction_count += @expect_junctions(step)
+
+    // Branches can be almost flat, so those of two changes would run together if one were above the
+    // other.
+    area = area_around(@branches_of(step).flat_map(branch => [branch.from, branch.to]))
+    expect not areas.any(other => other.touches(area))
+    areas.push(area)
   }
 
   expect @drawing.strokes.count(stroke => stroke.kind is :junction) == junction_count
