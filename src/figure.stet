@@ -1,7 +1,6 @@
 // Draws one lineage, as shapes whose meaning tests can still see. svg.stet gives them their looks.
 import time { Date }
 import unicode
-import ./history { Event }
 import ./lineages { Line }
 import ./marks { Mark, Marks }
 import ./placement { Placement }
@@ -47,7 +46,7 @@ pub fn Figure.new(take plot: Plot) -> Figure {
     max(widest / 2 + 6, 32)  // The minimum leaves room for a bracket's number.
   })
 
-  slots = timeline.slots_of(plot, story.stages)
+  slots = timeline.slots_of(plot, story)
   placed = placement.place(plot, story, half_widths)
   Figure { plot, stages: story.stages, slots, placement: placed }
 }
@@ -101,7 +100,7 @@ pub fn Figure.shapes(self, rows: Timeline, query: Query? = none) -> Shapes {
 
     y = rows.levels[@slots[number]]
     if stage.turn is :event(at) {
-      @add_event(edit shapes, @plot.lineage.events[at], x_of, y, marks)
+      @add_event(edit shapes, at, x_of, y, marks)
     } else {
       @add_compared_names(edit shapes, @plot.date_of(stage.turn), x_of, y)
     }
@@ -149,7 +148,11 @@ fn Figure.add_lines(self, edit shapes: Shapes, rows: Timeline, marks: Marks) {
       at = Point { x: track.x, y: founded }
       name = newcomer.names[0].text
       remark = register.with_note("{newcomer.founded} found {name}", newcomer.note)
-      @add_name(edit shapes, line, at, newcomer.founded, name, remark)
+      if @plot.is_shown_below(line, newcomer.founded, name) {
+        shapes.dots.push(Dot { at, remark })
+      } else {
+        shapes.labels.push(Label { at, name, is_compared: false, remark })
+      }
     } else {
       top = bent_in else panic("any other track begins with a bend")
       shapes.add_stretches(line, track.x, top, bottom, marks)
@@ -180,38 +183,20 @@ fn Shapes.add_stretches(edit self, line: Line, x: Int, start: Int, end: Int, mar
   }
 }
 
-fn Figure.add_event(self, edit shapes: Shapes, event: Event, x_of: [Int], y: Int, marks: Marks) {
+fn Figure.add_event(self, edit shapes: Shapes, number: Size, x_of: [Int], y: Int, marks: Marks) {
+  event = @plot.lineage.events[number]
   remark = event.entry.written()
   for at, line in event.to {
     to = Point { x: x_of[line], y }
     if event.entry.kind is :transfer {
       giver = event.from[0]
-      is_followed = marks.between(giver, y, line, y) is not :unmarked
+      is_followed = marks.is_followed(number)
       shapes.arrows.push(Arrow { from: Point { x: x_of[giver], y }, to, remark, is_followed })
-    } else if event.entry.kind is :renaming or not event.from.has(line) {
-      @add_name(edit shapes, line, to, event.date(), event.entry.to[at], remark)
+    } else if @plot.has_label(event, at) {
+      shapes.labels.push(Label { at: to, name: event.entry.to[at], is_compared: false, remark })
     } else {
       shapes.dots.push(Dot { at: to, remark })
     }
-  }
-}
-
-// A name that's given on a compared date is about to be shown in that date's row, so a dot will do.
-fn Figure.add_name(
-  self,
-  edit shapes: Shapes,
-  line: Line,
-  at: Point,
-  date: Date,
-  name: Str,
-  remark: Str,
-) {
-  municipality = @plot.lineage.municipalities[line]
-  is_compared = date == @plot.period.earlier or date == @plot.period.later
-  if is_compared and municipality.exists_on(date) and municipality.name_on(date) == name {
-    shapes.dots.push(Dot { at, remark })
-  } else {
-    shapes.labels.push(Label { at, name, is_compared: false, remark })
   }
 }
 

@@ -16,7 +16,7 @@ fn weaker(a: Mark, b: Mark) -> Mark {
 data Span { top: Int, bottom: Int, mark: Mark }
 
 // A line's spans may overlap. The walk only ever strengthens a mark, so the last span wins.
-pub type Marks { spans: Map<Line, List<Span>> = Map() }
+pub type Marks { spans: Map<Line, List<Span>> = Map(), followed: Set<Size> = Set() }
 
 pub fn Marks.empty() -> Marks { Marks {} }
 
@@ -32,6 +32,9 @@ pub fn Marks.new(plot: Plot, rows: Timeline, levels: [Int], query: Query) -> Mar
   for at, event in plot.lineage.events {
     if plot.period.has(event.date()) { cues.push((levels[at], :event(at))) }
   }
+
+  // Arrows that are level may share a party, so a tie has to be in the order of the walk.
+  if not is_forward { cues.reverse() }
 
   for village in query.villages(plot.lineage.municipalities, plot.period) {
     y = if is_forward { days.start(village.id, village.day) } else { days.end(village.day) }
@@ -52,6 +55,7 @@ pub fn Marks.new(plot: Plot, rows: Timeline, levels: [Int], query: Query) -> Mar
       :event(at) => {
         event = plot.lineage.events[at]
         if not holders.follow(event, query.direction) { continue }
+        _ = marks.followed.add(at)
         if is_forward { event.to } else { event.from }
       }
     }
@@ -116,7 +120,10 @@ pub fn Marks.below(self, line: Line, y: Int) -> Mark {
   spans.last_where(span => span.top <= y < span.bottom)?.mark else :unmarked
 }
 
-// A branch or an arrow only carries the land if the giver has it before, and the taker after.
+// The event is given by its position in the lineage.
+pub fn Marks.is_followed(self, event: Size) -> Bool { @followed.has(event) }
+
+// A branch only carries the land if the giver has it before, and the taker after.
 pub fn Marks.between(self, giver: Line, top: Int, taker: Line, bottom: Int) -> Mark {
   weaker(@below(giver, top - 1), @below(taker, bottom))
 }

@@ -51,16 +51,21 @@ pub fn Plot.new(take lineage: Lineage, period: Period, found: Groups) -> Plot {
 }
 
 // Puts each event in the first round of its day that's after the earlier changes to its parties.
-// Otherwise a line could end before it began, or one change could hide another.
+// Otherwise a line could end before it began, or one change could hide another. But a transfer
+// leaves the lines as they are, so another can share its round.
 fn rounds_of(events: [Event]) -> List<Round> {
-  var rounds = List<Round>(), first_of_day = 0, free_from = Map<Line, Int>()
+  var rounds = List<Round>(), first_of_day = 0, last_changes = Map<Line, (Int, Bool)>()
   for at, event in events {
     if at > 0 and events[at - 1].date() != event.date() { first_of_day = rounds.size }
 
-    parties = event.from + event.to
+    (parties, is_transfer) = (event.from + event.to, event.entry.kind is :transfer)
     var number = first_of_day
-    for line in parties { number = max(number, free_from.get(line) else 0) }
-    for line in parties { free_from[line] = number + 1 }
+    for line in parties {
+      (last, was_transfer) = last_changes.get(line) else continue
+      number = max(number, if is_transfer and was_transfer { last } else { last + 1 })
+    }
+
+    for line in parties { last_changes[line] = (number, is_transfer) }
     if number == rounds.size { rounds.push([]) }
     rounds[number].push(:event(at))
   }
@@ -78,6 +83,20 @@ pub fn Plot.date_of(self, turn: Turn) -> Date {
     :earlier_date => @period.earlier
     :later_date => @period.later
   }
+}
+
+// A name that's given on a compared date is about to be shown in that date's row, so a dot will do.
+pub fn Plot.is_shown_below(self, line: Line, date: Date, name: Str) -> Bool {
+  municipality = @lineage.municipalities[line]
+  is_compared = date == @period.earlier or date == @period.later
+  is_compared and municipality.exists_on(date) and municipality.name_on(date) == name
+}
+
+// Whether this result of a merger, a division or a renaming is shown by its name, and not by a dot.
+pub fn Plot.has_label(self, event: Event, result_at: Size) -> Bool {
+  line = event.to[result_at]
+  is_new_name = event.entry.kind is :renaming or not event.from.has(line)
+  is_new_name and not @is_shown_below(line, event.date(), event.entry.to[result_at])
 }
 
 // Where lines could lie in any order, they keep the one in `ranking`, which lists them all.

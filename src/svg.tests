@@ -169,6 +169,57 @@ test "a wide merger and a wide division beside it don't run together" {
   _ = checked_page(changes, Period { earlier: new_year(1850), later: new_year(each(1860, 1870)) })
 }
 
+// The tier of each arrow, in the order of the lines, which come after these five are founded.
+fn arrow_tiers(lines: [(Int, Str, Str, Str)], later: Int = 1870) -> List<Size> {
+  changes = changes_of([(1850, "found", "", "A B C D E")] + lines)
+  period = Period { earlier: new_year(1850), later: new_year(later) }
+  band =
+    checked_page(changes, period, Query { name: "A", direction: each(:forward, :back) }).bands[0]
+  band.drawings[0].arrows
+    .sorted_by(one => one.remark.cut(':').1 else panic("it has a note"))
+    .map(
+      one => band.rows.first_where(row => row.span.top == one.from.y)?.tier
+        else panic("it's on a tier")
+    )
+}
+
+test "a day's arrows are level unless one would hide another" {
+  a_to_b = (1860, "transfer", "A", "B")
+  b_to_a = (1860, "transfer", "B", "A")
+  expect arrow_tiers([a_to_b, (1860, "transfer", "A", "C")]) == [0, 0]
+  expect arrow_tiers([a_to_b, (1860, "transfer", "B", "C")]) == [0, 0]
+  expect arrow_tiers([(1860, "transfer", "B", "C"), a_to_b]) == [0, 0]
+  expect arrow_tiers([(1860, "transfer", "C", "B"), b_to_a]) == [0, 0]
+  expect arrow_tiers([a_to_b, b_to_a, a_to_b]) == [0, 1, 2]
+}
+
+// The earlier transfers keep B between A and C.
+test "an arrow passes a dot, but goes below a name" {
+  var lines =
+    List.filled(2, (1855, "transfer", "A", "B")) + List.filled(2, (1856, "transfer", "B", "C"))
+  lines.extend([(1860, "transfer", "A", "C"), (1860, "rename", "B", "X")])
+  expect arrow_tiers(lines, later: 1860).last() == 0
+  expect arrow_tiers(lines, later: 1870).last() == 1
+}
+
+test "a picture keeps the rules when all its changes fall on three days" (
+  seed: u32,
+  count: EventCount,
+) {
+  set_time_limit(120s)
+  var rng = random.new(seed)
+  verbs = ["merge", "divide", "rename", "found", "transfer", "transfer", "transfer", "transfer"]
+  var changes = samples.changes(seed, count, verbs[..4 + rng.below(5)])
+  for at in 1..changes.size {
+    changes[at].date = samples.days_after(new_year(1860), 3 * at / changes.size)
+  }
+
+  (earlier, later) = samples.two_dates(changes, edit rng)
+  name = changes[rng.below(changes.size)].to[0]
+  query = Query { name, direction: if rng.below(2) == 0 { :forward } else { :back } }
+  _ = checked_page(changes, Period { earlier, later }, query)
+}
+
 // Each name is given, lost or given again among other changes of the same day.
 test "marks begin and end between the right changes" {
   lines = [

@@ -3,7 +3,9 @@
 // It isn't to scale: each day's changes get a row, however close it is to the next, and a quiet
 // stretch only adds a little room.
 import time { Date }
-import ./storyline { Plot, Stage }
+import ./history { Event }
+import ./lineages { Line }
+import ./storyline { Plot, Storyline, place_of, splice }
 
 // The parts of one day, in order, with the room that a tier needs above and below its own level.
 pub table Phase | above: Int | below: Int {
@@ -21,23 +23,66 @@ pub data Slot { date: Date, phase: Phase, tier: Int = 0 }
 
 pub data Timeline { levels: Map<Slot, Int>, bottom: Int }
 
-// Returns a slot for each stage. A round's mergers, divisions and renamings share one.
-pub fn slots_of(plot: Plot, stages: [Stage]) -> List<Slot> {
-  var slots = List<Slot>()
-  for stage in stages {
+// What the tiers of one round hold so far. They count from `first`, and there's always one.
+type Tiers {
+  first: Int,
+  // The lines that have a name on the first tier.
+  labeled: Set<Line> = Set(),
+  // For each tier, the positions of its arrows' left and right ends.
+  arrows: List<List<(Size, Size)>> = [[]],
+  // For each line, the tier of its last arrow.
+  last_arrows: Map<Line, Int> = Map(),
+}
+
+// Returns the round's tier for this event, which is the first unless it's an arrow that doesn't
+// fit.
+fn Tiers.add(edit self, plot: Plot, event: Event, order: [Line]) -> Int {
+  if event.entry.kind is :transfer { return @add_arrow(event.from[0], event.to[0], order) }
+  for at, line in event.to {
+    if plot.has_label(event, at) { _ = @labeled.add(line) }
+  }
+
+  0
+}
+
+// An arrow takes the first tier where nothing hides it, but is never above an earlier one of its
+// parties.
+fn Tiers.add_arrow(edit self, giver: Line, taker: Line, order: [Line]) -> Int {
+  (tail, head) = (place_of(order, giver), place_of(order, taker))
+  (left, right) = (min(tail, head), max(tail, head))
+  var tier = max(@last_arrows.get(giver) else 0, @last_arrows.get(taker) else 0)
+  if tier == 0 and order[left..right].any(line => @labeled.has(line)) { tier = 1 }
+  while tier < @arrows.size and @arrows[tier].any(((a, b)) => a < right and left < b) { tier += 1 }
+
+  @arrows.grow_to(tier + 1, [])
+  @arrows[tier].push((left, right))
+  for line in [giver, taker] { @last_arrows[line] = tier }
+  tier
+}
+
+// Returns a slot for each stage. Each round and each crossing begins on a new tier.
+pub fn slots_of(plot: Plot, story: Storyline) -> List<Slot> {
+  var slots = List<Slot>(), order = copy story.start, tiers = Tiers { first: 0 }
+  for stage in story.stages {
     phase: Phase = match stage.turn {
       :event(_) => :change
       :earlier_date => :earlier_date
       :later_date => if stage.is_crossing { :afterward } else { :later_date }
     }
 
-    var slot = Slot { date: plot.date_of(stage.turn), phase }
-    if slots.last() is some(last) and last.date == slot.date and last.phase == phase {
-      is_arrow = stage.turn is :event(at) and plot.lineage.events[at].entry.kind is :transfer
-      slot.tier = if stage.continues_round and not is_arrow { last.tier } else { last.tier + 1 }
+    date = plot.date_of(stage.turn)
+    if not stage.continues_round {
+      is_same_row = slots.last() is some(last) and last.date == date and last.phase == phase
+      tiers = Tiers { first: if is_same_row { tiers.first + tiers.arrows.size } else { 0 } }
     }
 
-    slots.push(slot)
+    var tier = tiers.first
+    if not stage.is_crossing and stage.turn is :event(at) {
+      tier += tiers.add(plot, plot.lineage.events[at], order)
+    }
+
+    slots.push(Slot { date, phase, tier })
+    splice(edit order, stage.at, stage.above.size, stage.below)
   }
 
   slots

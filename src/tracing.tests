@@ -235,7 +235,7 @@ fn Tracing.expect_junctions(self, step: Step) -> Int {
 }
 
 // A municipality's changes go down the page in their order, and a change is level with its date
-// unless that forbids it.
+// unless that forbids it, or its arrow would be hidden there.
 fn Tracing.expect_tiers(self) {
   steps = @canton.steps.filter(step => step.from.any(id => @threads.has(id)))
   levels = steps.map(step => @level_of(step))
@@ -244,15 +244,32 @@ fn Tracing.expect_tiers(self) {
       row => row.date == step.change.date and row.tier == 0 and not row.is_compared
     ) else panic("the day has a row")
 
-    var is_forced_down = step.change.verb == "transfer"
+    is_transfer = step.change.verb == "transfer"
+    var is_forced_down = is_transfer and @is_hidden_at(step, row.span.top)
+    expect not (is_transfer and @is_hidden_at(step, levels[at]))
     for before, other in steps[..at] {
       if not (other.from + other.to).any(id => step.from.has(id) or step.to.has(id)) { continue }
-      expect levels[before] < levels[at]
-      if other.change.date == step.change.date { is_forced_down = true }
+      may_be_level = is_transfer and other.change.verb == "transfer"
+      least = if may_be_level { levels[before] } else { levels[before] + 1 }
+      expect least <= levels[at]
+      if least > row.span.top { is_forced_down = true }
     }
 
-    expect is_forced_down or levels[at] == row.span.top
+    expect is_forced_down == (levels[at] != row.span.top)
   }
+}
+
+// Rule 10. Whether the transfer's arrow, at this height, would run behind a name or along another
+// arrow. So it would if a party's line weren't there.
+fn Tracing.is_hidden_at(self, step: Step, y: Int) -> Bool {
+  ends = (step.from + step.to).filter_map(id => @threads[id].x_at(y)).sorted()
+  [left, right] = ends else return true
+  inside = Area { left: left + 1, top: y, right: right - 1, bottom: y }
+  @drawing.marks.any(mark => mark.name is not none and mark.area.touches(inside))
+    or @drawing.arrows.any(
+      other => other.remark != step.change.written()
+        and area_around([other.from, other.tip]).touches(inside)
+    )
 }
 
 fn Tracing.places_touching(self, area: Area) -> List<Size> {
