@@ -1038,3 +1038,159 @@ test "draw --trace lays out what --only does, and follows and refuses what trace
     }
   })
 }
+
+// Each row as its date, which has a * if it's bold, and what's level with that.
+fn rows_seen(band: viewer.Band) -> List<Text> {
+  band.rows.filter(row => row.tier == 0).map(row => {
+    if row.is_compared { return "{row.date}*" }
+    var seen = List<Text>()
+    for drawing in band.drawings {
+      for mark in drawing.marks {
+        if mark.at.y == row.span.top { seen.push(mark.name else "dot") }
+      }
+
+      for arrow in drawing.arrows {
+        if arrow.from.y == row.span.top { seen.push("arrow") }
+      }
+    }
+
+    "{row.date} {seen.sorted().join(" ")}"
+  })
+}
+
+fn saved_band(register_text: Str, options: Str = "") -> viewer.Band {
+  write_file("reg", register_text)
+  expect run_command("draw reg {options} -o out.svg") == CommandResult {}
+  source = read_file("out.svg") else panic("it was saved")
+  paint.expect_visible(source)
+  page = viewer.view(source)
+  expect page.bands.size == 1
+  page.bands[0]
+}
+
+const reform = """
+  1850-01-01 found Au + Egg + Moos + Ried + Wil + Zell
+  1900-01-01 transfer Egg -> Moos
+  1920-01-01 transfer Ried -> Wil
+  2011-01-01 merge Au + Egg -> Nord
+  2011-01-01 merge Moos + Ried -> Moos
+  2011-01-01 merge Wil + Zell -> Süd
+  """
+
+test "three mergers of one day share a row, whatever the options" with scenarios {
+  with_tool(() => {
+    expect rows_seen(saved_band(reform, each("", "--only Zell", "--trace Egg"))) == [
+      "1850-01-01 dot dot dot dot dot dot",
+      "1850-01-01*",
+      "1900-01-01 arrow",
+      "1920-01-01 arrow",
+      "2011-01-01 dot dot dot",
+      "2011-01-01*",
+    ]
+  })
+}
+
+test "every kind of change shares its day's row, before, between and after the dates"
+    with scenarios {
+  input = """
+    1850-01-01 found Au + Egg + Moos + Ried + Wil + Zell
+    1900-01-01 merge Au + Egg -> Auegg
+    1900-01-01 divide Moos -> Ost + West
+    1900-01-01 rename Ried -> Rüti
+    1900-01-01 transfer Wil -> Zell: a field
+    1950-01-01 merge Auegg + Ost + West + Rüti + Wil + Zell -> Tal
+    """
+  with_tool(() => {
+    rows = rows_seen(saved_band(input, each("", "--from 1920-01-01", "--to 1880-01-01")))
+    expect rows.filter(row => row.starts_with("1900")) == ["1900-01-01 Auegg Ost Rüti West arrow"]
+  })
+}
+
+test "lineages side by side share a day's row, and the next day has its own" with scenarios {
+  input = """
+    1850-01-01 found Au + Egg + Moos + Ried + Wil + Zell
+    1900-01-01 merge Au + Egg -> Nord
+    1900-01-01 merge Moos + Ried -> Süd
+    1900-01-02 merge Nord + Süd -> Tal
+    1900-01-01 merge Wil + Zell -> See
+    """
+  with_tool(() => {
+    expect rows_seen(saved_band(input, "--to 1950-01-01"))[2..]
+      == ["1900-01-01 Nord See Süd", "1900-01-02 Tal", "1950-01-01*"]
+  })
+}
+
+test "a day's foundings have their own row, above its changes" with scenarios {
+  input = """
+    1850-01-01 found Au + Egg
+    1850-01-01 found Moos + Ried
+    1900-01-01 merge Au + Egg -> Nord
+    1900-01-01 found Neu
+    1900-01-01 merge Moos + Ried -> Süd
+    1950-01-01 merge Nord + Süd + Neu -> Tal
+    """
+  with_tool(() => {
+    expect rows_seen(saved_band(input))[2..]
+      == ["1900-01-01 Neu", "1900-01-01 Nord Süd", "1950-01-01 dot", "1950-01-01*"]
+  })
+}
+
+test "divisions of one day are level even if their lines then cross" with scenarios {
+  with_tool(() => {
+    band = saved_band(tangle.utf8_lossy())
+    expect band.drawings[0].strokes.any(stroke => stroke.kind is :crossing)
+    expect rows_seen(band).filter(row => row.starts_with("1910"))
+      == ["1910-01-01 Oberberg Oberried Obertal Unterberg Unterried Untertal"]
+  })
+}
+
+test "a trace marks only its own merger of those that share a row" with scenarios {
+  with_tool(() => {
+    band = saved_band(reform, "--trace Egg")
+    expect marked_stretches(band)
+      == ["Egg 1850-2011 direct", "Moos 1900-2011 indirect", "Nord 2011-2011 direct"]
+
+    drawing = band.drawings[0]
+    branches = drawing.strokes.filter(stroke => stroke.kind is :junction)
+    expect branches.filter(branch => branch.ink is not :plain).map(branch => branch.ink)
+      == [:direct]
+    expect drawing.arrows.map(arrow => arrow.is_followed) == [true, false]
+  })
+}
+
+test "compare and trace list one day's changes a line each" with scenarios {
+  with_tool(() => {
+    expect run_command("compare - --from 1920-01-01", input: reform) == CommandResult {
+      stdout: """
+        Bracket 1
+          On 1920-01-01: Au + Egg
+            2011-01-01 merge Au + Egg -> Nord
+          On 2011-01-01: Nord
+
+        Bracket 2
+          On 1920-01-01: Moos + Ried
+            2011-01-01 merge Moos + Ried -> Moos
+          On 2011-01-01: Moos
+
+        Bracket 3
+          On 1920-01-01: Wil + Zell
+            2011-01-01 merge Wil + Zell -> Süd
+          On 2011-01-01: Süd
+
+        """,
+    }
+
+    expect run_command("trace - Egg", input: reform) == CommandResult {
+      stdout: """
+        What became of Egg
+          On 1850-01-01: Egg
+            1900-01-01 transfer Egg -> Moos
+            2011-01-01 merge Au + Egg -> Nord
+            2011-01-01 merge Moos + Ried -> Moos
+          On 2011-01-01: Nord
+          Through transfers: Moos
+
+        """,
+    }
+  })
+}
