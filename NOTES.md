@@ -48,7 +48,7 @@
   side. Its `found` lines have a row above that, and a compared date has a bold row below it.
 - A change is level with its date, unless it has to go on a lower tier of the row:
   - It comes after another change of that day to one of its municipalities. Two transfers can still be level
-    if neither hides the other, and then may share a tail, but the later one is never the higher.
+    if neither hides the other, but the later one is never the higher.
   - Its arrow would run behind a name or along another arrow. It may pass a dot.
 - Lines that have to cross after a division do so on a lower tier. A brace in the margin ties a row's tiers
   to its date.

@@ -2,7 +2,7 @@
 import markup
 import time { Date }
 import ./brackets { Period }
-import ./figure { Arrow, Curve, Figure, Frame, Label, Shapes, label_height, label_width }
+import ./figure { Arrow, Curve, Figure, Frame, Label, Point, Shapes, label_height, label_width }
 import ./marks { Mark }
 import ./timeline { Phase, Timeline }
 import ./traces { Query }
@@ -174,7 +174,9 @@ fn lineage(shapes: Shapes, left: Int, bottom: Int, color: Int) -> Html {
   }
 
   parts.extend(shapes.curves.map(one => curve(one)))
-  parts.extend(shapes.arrows.map(one => arrow(one)))
+  var leaving = Map<Point, Int>()
+  for one in shapes.arrows { leaving.increment(one.from) }
+  parts.extend(shapes.arrows.map(one => arrow(one, leaving[one.from] > 1)))
   for dot in shapes.dots {
     parts.push(
       "<circle class='dot' cx='{dot.at.x}' cy='{dot.at.y}' r='4.5'><title>{dot.remark}</title></circle>\n"
@@ -204,12 +206,15 @@ fn curve(shape: Curve) -> Html {
   "{edge}<path class='{line_class(shape.mark)}' d='{path}'/>\n"
 }
 
-fn arrow(shape: Arrow) -> Html {
+// Two arrows may leave a line back to back. Each tail then moves to its own side, so both can be
+// seen.
+fn arrow(shape: Arrow, is_back_to_back: Bool) -> Html {
   (from, to) = (shape.from, shape.to)
   way = (to.x - from.x).sign()
+  tail = if is_back_to_back { from.x + 4 * way } else { from.x }
   kind = if shape.is_followed { "transfer followed" } else { "transfer" }
   """
-    <g class="{kind}"><title>{shape.remark}</title><line x1="{from.x}" x2="{to.x - 11 * way}" y1="{from.y}" y2="{to.y}"/><circle cx="{from.x}" cy="{from.y}" r="4"/><path d="M{to.x - 2 * way} {to.y}l{-11 * way} -5v10z"/></g>
+    <g class="{kind}"><title>{shape.remark}</title><line x1="{from.x}" x2="{to.x - 11 * way}" y1="{from.y}" y2="{to.y}"/><circle cx="{tail}" cy="{from.y}" r="4"/><path d="M{to.x - 2 * way} {to.y}l{-11 * way} -5v10z"/></g>
 
     """
 }

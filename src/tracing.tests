@@ -198,6 +198,12 @@ fn Tracing.expect_arrow(self, step: Step) {
     else panic("a transfer has an arrow")
   expect arrow.from == @threads[step.from[0]].point_at(arrow.from.y)
 
+  // The tail is on the line, or just beside it if it would otherwise lie on another.
+  is_shared = @drawing.arrows.count(other => other.from == arrow.from) > 1
+  shift = if is_shared { 4 * (arrow.tip.x - arrow.from.x).sign() } else { 0 }
+  expect arrow.tail == Point { ..arrow.from, x: arrow.from.x + shift }
+  expect @drawing.arrows.count(other => other.tail == arrow.tail) == 1
+
   // The tip stops at the edge of the line's ink.
   expect (arrow.tip.x - @threads[step.to[0]].point_at(arrow.tip.y).x).abs() <= 2
 }

@@ -20,7 +20,7 @@ pub type Ink = plain | indirect | direct
 // A name or, without one, a dot. `remark` is what pointing at it shows.
 pub data Mark { at: Point, area: Area, name: Text?, is_compared: Bool, remark: Text }
 
-pub data Arrow { from: Point, tip: Point, remark: Text, is_followed: Bool }
+pub data Arrow { from: Point, tail: Point, tip: Point, remark: Text, is_followed: Bool }
 pub data Bracket { number: Int, area: Area, is_dashed: Bool }
 
 pub data Drawing {
@@ -174,12 +174,18 @@ fn read_arrow(group: Element) -> Arrow {
   [title, shaft, tail, head] = group.children else panic("an arrow has four parts")
   (from, neck) = (shaft.point("x1", "y1"), shaft.point("x2", "y2"))
   [tip, upper, lower] = head.path() else panic("an arrow's head is a triangle")
-  expect tail.point("cx", "cy") == from and neck.y == from.y and tip.y == from.y
+  expect neck.y == from.y and tip.y == from.y
   expect area_around([tip, upper, lower]).touches(area_around([neck]))
 
   // The head points away from the tail.
   expect upper.x == lower.x and (upper.x - from.x).abs() < (tip.x - from.x).abs()
-  Arrow { from, tip, remark: title.text, is_followed: group.has_class("followed") }
+  Arrow {
+    from,
+    tail: tail.point("cx", "cy"),
+    tip,
+    remark: title.text,
+    is_followed: group.has_class("followed"),
+  }
 }
 
 fn read_bracket(group: Element) -> Bracket {

@@ -29,3 +29,18 @@ cat "$here/../examples/talberg.txt" "$here/tangle.txt" | expect_seen --from 1900
 cat "$here/tangle.txt" - <<'END' | expect_seen --trace Talbergen --back
 1960-01-01 transfer Riedtal -> Talbergen
 END
+
+# One day's changes: some that are level, and others that would hide each other if they were.
+cat > reform <<'END'
+1850-01-01 found Au + Egg + Moos + Ried + Wil + Zell + Berg + Tal
+1900-01-01 transfer Moos -> Egg
+1900-01-01 transfer Moos -> Ried
+1900-01-01 merge Moos + Au -> Au
+1900-01-01 merge Wil + Zell -> See
+1900-01-01 rename See -> Seestadt
+1900-01-01 transfer Ried -> Seestadt
+1900-01-01 transfer Tal -> Berg
+1900-01-01 transfer Berg -> Tal
+1900-01-01 rename Berg -> Oberberg
+END
+expect_seen --to 1950-01-01 < reform
