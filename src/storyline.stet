@@ -138,6 +138,7 @@ pub fn tell(plot: Plot, ranking: [Line]) -> Storyline {
 
 // Replaces `count` items from position `at`.
 pub fn splice(edit order: List<Size>, at: Size, count: Size, items: [Size]) {
+  if count == 0 and items.is_empty() { return }
   rest = order.split_off(at + count)
   order.truncate(at)
   order.extend(items)

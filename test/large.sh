@@ -27,6 +27,9 @@ for valley in 10 3200; do
   [ "$(grep -c "class='lineage" picture.svg)" = "$lineages" ]
   [ "$(grep -c 'class="bracket"' picture.svg)" = 3200 ]
 
+  # However many changes a day has, a shelf writes its date only once.
+  [ "$(grep -c '>1860-01-01</text>' picture.svg)" -le "$(grep -c "class='rule'" picture.svg)" ]
+
   # Village0's halves go to two towns, and each transfer in turn may pass its land further on.
   "$PROGRAM" trace register Village0 -o traced
   grep -q "^  On 19..-01-01: Town0 + Town$((valley - 1))$" traced
