@@ -193,6 +193,16 @@ test "a day's arrows are level unless one would hide another" {
   expect arrow_tiers([a_to_b, b_to_a, a_to_b]) == [0, 1, 2]
 }
 
+test "a trace follows an arrow that's drawn above an unrelated one written before it" {
+  lines = [
+    (1860, "transfer", "A", "B"),
+    (1860, "rename", "C", "X"),
+    (1860, "transfer", "A", "X"),
+    (1860, "transfer", "B", "D"),
+  ]
+  expect arrow_tiers(lines) == [0, 1, 0]
+}
+
 // The earlier transfers keep B between A and C.
 test "an arrow passes a dot, but goes below a name" {
   var lines =

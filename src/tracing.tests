@@ -355,7 +355,7 @@ fn Tracing.expect_line_inks(self, id: Size, walks: [Walk], levels: Map<Int, Int>
     is_over = later_row is some(last) and last.span.top < y
     expected = walks
       .filter(walk => not is_over and @is_under_way(walk.trail, id, y, levels))
-      .map(walk => ink_of(walk.land_at(y, levels), id))
+      .map(walk => walk.ink_at(id, y, levels))
     expect stroke.ink == strongest(expected)
     inks.push(stroke.ink)
     first_y = first_y else y
@@ -387,7 +387,11 @@ fn Tracing.is_under_way(self, trail: Trail, id: Size, y: Int, levels: Map<Int, I
   own.all(step => not (levels.get(step.line) is some(level) and y < level))
 }
 
-fn Walk.land_at(self, y: Int, levels: Map<Int, Int>) -> Land {
-  ahead = @followed.first_where(((step, _)) => (levels[step.line] < y) == @trail.is_back)
-  ahead?.1 else @last
+// Only a line's own changes are sure to go down the page in their order, and only they change its
+// ink.
+fn Walk.ink_at(self, id: Size, y: Int, levels: Map<Int, Int>) -> Ink {
+  ahead = @followed.first_where(
+    ((step, _)) => (step.from + step.to).has(id) and (levels[step.line] < y) == @trail.is_back
+  )
+  ink_of(ahead?.1 else @last, id)
 }
