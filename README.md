@@ -12,6 +12,10 @@ around each smallest group that covers the same land on two dates.
 `compare` lists the same brackets as text, with the changes that tie each together.
 `trace` lists what became of one village, or where it came from.
 
+In the picture, a day's changes share a row, and are level with its one date in the margin. The row is
+taller if they can't all be level and still be seen, as when a merger's result is renamed on the same day,
+or an arrow would run behind a name. Those changes go lower, and a brace in the margin ties them to the date.
+
 | Option | Meaning |
 |-|-|
 | `--from`, `--to` | The two dates. By default they're the register's first and last. |
@@ -123,9 +127,11 @@ bracket's and each lineage's members, and of those that a trace reaches. The res
     end, each junction and arrow links its own parties, and partners lie side by side. Each name,
     dot and arrow is on a row with its date. Lineages are apart, and on the page. A bracket encloses
     just its own municipalities, and nothing crosses its sides.
+  - That a day's changes have one row and one date, and that a change is below its date only for a reason
+    that NOTES.md gives. No arrow runs behind a name or along another, and no two junctions touch.
 - **By the picture's own style sheet** (src/paint.tests), on the example and on made-up registers: that
   each line, arrow, bracket and name is painted, with a contrast of at least 2 to 1 to what's behind it.
-- **In Chromium** (test/seen.sh, which is skipped without it), on three pictures: that each of those
+- **In Chromium** (test/seen.sh, which is skipped without it), on four pictures: that each of those
   shows in the pixels, as does every letter.
 
 How wide a name is in the viewer's font is an estimate, so a long run of very wide letters, such as
