@@ -76,6 +76,8 @@ In the picture, what's reached without a transfer is heavy and magenta. What's r
 transfers, including their arrows, is heavy, black and dashed.
 
 ## What's proved, and what's tested
+Here, "between the dates" means after the earlier date, up to and including the later one.
+
 Proved of reading and replaying a register:
 - If its lines can be read, each becomes exactly one entry, unless it's blank, a comment or the
   title.
@@ -91,16 +93,21 @@ Proved of reading and replaying a register:
 Proved for every register that's accepted, and any two dates:
 - Every municipality on either date is in exactly one bracket.
 - No bracket has a municipality that had ended by the earlier date, or was founded after the later.
-- No merger, division or transfer between the dates moves land into or out of a bracket.
+- No merger, division or transfer between the dates moves land into or out of a bracket. A `found`
+  between them can still add land to one. The warning about that is only tested.
 - No bracket could be split without land crossing the new edge.
 - Every municipality is in exactly one lineage, no land ever passes between two lineages, and no
   lineage could be split without that happening.
 
 Proved of a trace, from any municipality and between any two dates:
-- It reaches just those that a chain of changes between the dates, taken in order, could have carried
-  the land to, or in a trace back from. They count as reached only through transfers exactly if every
-  such chain has a transfer.
+- It reaches just the municipalities that a chain of changes between the dates, taken in order, could
+  have carried the land to. A trace back reaches just those that the land could have come from.
+- One counts as reached only through transfers exactly if every such chain has a transfer.
 - A's trace reaches B exactly when B's trace back reaches A, and they agree on whether it takes a transfer.
+
+A trace's dates are the two in its paragraph's "On" lines, which may not be `--from` and `--to`. A village
+that got its name in 1900 is traced from 1900, so land that it gave away earlier under another name
+isn't followed.
 
 The proofs are about runs that finish, and don't rule out a crash. They stop at the lists of each
 bracket's and each lineage's members, and of those that a trace reaches. The rest is only tested:
