@@ -37,3 +37,64 @@ None of these breaks a rule. README.md or NOTES.md names the first three.
 
 I also tried README.md's gap about wide letters. ÆÆÆÆÆÆÆÆ spills off its plate, but real names in Latin,
 Greek and Cyrillic letters fit. There was no font to try Tamil or Japanese with.
+
+## 2027-01-08, at 2000a12: one bug found
+
+I looked where the review above didn't: at wide pictures in pixels, at pointing, and at the command line.
+
+### The bug: lines vanish where several cross a long way, below the later date
+Twelve villages are each divided in two, and the halves later merge into two municipalities:
+
+    { for i in $(seq 12); do
+        echo "1850-01-01 found Dorf$i"
+        echo "1900-01-01 divide Dorf$i -> Oberdorf$i + Unterdorf$i"
+      done
+      for side in Ober Unter; do
+        echo "2000-01-01 merge $(seq -s ' + ' -f "${side}dorf%g" 12) -> ${side}land"
+      done
+    } | tmp/main draw - --to 1950-01-01 -o out.svg
+
+**The right answer:** each line can be followed from its name in the bold 1950-01-01 row to its merger.
+NOTES.md's rule 2 has a line drawn from its founding to its end, and rule 10 says that every line can be seen.
+
+**What it did:** it exited with 0, but several lines fade into blank paper just below the brackets, and
+start again from nothing up to 1,700 pixels away. The picture doesn't show which merger those villages went
+into. With the picture after test/seen.html, as test/seen.sh does it, Chromium reports four lines as `unseen`.
+One is `M2158 346C2158 362 430 362 430 379`, which is hidden for 87% of its width.
+
+It also happens without a division. With `--to 1950-01-01`, Hochwald's line is hidden for 78% of its way
+across, and Lindenberg's for 57%. That's plain to the eye, but **test/seen.html passes this picture**:
+
+    1850-01-01 found Oberhausen + Niederdorf + Grosswangen + Mühlhausen + Waldkirch + Steinmaur + Lindenberg + Kirchdorf + Schönenberg + Rothenburg + Neuendorf + Hochwald
+    1900-01-01 transfer Waldkirch -> Mühlhausen
+    1900-01-01 transfer Steinmaur -> Neuendorf
+    1900-01-01 transfer Neuendorf -> Niederdorf
+    1900-01-01 transfer Niederdorf -> Rothenburg
+    1900-01-01 transfer Oberhausen -> Lindenberg
+    1900-01-01 transfer Lindenberg -> Kirchdorf
+    1900-01-01 transfer Kirchdorf -> Hochwald
+    1900-01-01 transfer Schönenberg -> Grosswangen
+    2000-01-01 merge Waldkirch + Lindenberg + Hochwald + Rothenburg + Grosswangen + Niederdorf -> Waldkirch
+    2000-01-01 merge Oberhausen + Kirchdorf + Mühlhausen + Steinmaur + Schönenberg + Neuendorf -> Oberhausen
+
+A real canton could meet it. I made up cantons on a map, where only neighbors merge or transfer land, and drew
+them from 1900 to 1950. A crossing line was more than half hidden in 10 of 150 with 400 villages, and in 9 of
+40 with 900. In one, two different lines seemed to join. With the default dates none of those cantons had it.
+There the worst that I saw was 46%, after five villages were each divided among the same four mergers.
+
+### What else I tried
+- Pointing, in Chromium, at about 3,800 names, dots, and arrows' heads and tails, on crowded days and with
+  `--trace`. Each had its own entry.
+- The command line: wrong dates, empty, repeated and extra arguments, names that begin with `-` or `@`, and
+  closed standard streams.
+- `-o` onto a named pipe, a dangling link, a file with its own mode, and /dev/stdout appended to the register.
+- Cantons on a map with up to 36,000 villages, one merger, division or day of transfers with 5,000, and a name
+  that's reused 500 times. No run took more than 4 s. But 2,000 `--only` names among 36,000 villages took 21 s.
+
+### For the owner to decide
+1. **A colon in a name silently drops the rest of the line.** NOTES.md says that a name can't have one, but
+   `1850-01-01 found Au + S:t Anna + Egg` isn't refused. It founds Au and S, and the rest becomes a note.
+2. **Two entries on one line can pass for one.** If a file lacks its last line break, `cat a b` gives
+   `1900-01-01 merge Au + Egg -> Auegg1850-01-01 found Moos`. That's accepted as a merger into one long name,
+   and Moos is never founded.
+3. **Pointing between an arrow's dashes misses the arrow.** That's three pixels in every eight of its shaft.
