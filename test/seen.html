@@ -55,10 +55,19 @@ function isSeen(shape, ink) {
   return ink.length >= (shape.getTotalLength() - hiddenLength) / 3;
 }
 
+// A line that crosses others has to show for two thirds of its way across. Its dashes aren't gaps.
+async function showsAcross(picture, line) {
+  line.style.strokeDasharray = "none";
+  return new Set(await inkOf(picture, line)).size >= line.getBBox().width * 2 / 3;
+}
+
 onload = async () => {
   const picture = document.querySelector("svg"), all = picture.querySelectorAll(shapes), unseen = [];
   for (const shape of all) {
     if (!isSeen(shape, await inkOf(picture, shape))) unseen.push(`unseen: ${shape.outerHTML}`);
+  }
+  for (const line of picture.querySelectorAll(".edge + .line")) {
+    if (!await showsAcross(picture, line)) unseen.push(`mostly hidden: ${line.outerHTML}`);
   }
   document.documentElement.textContent = unseen.join("\n") || `all ${all.length} shapes are seen`;
 };

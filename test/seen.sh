@@ -44,3 +44,16 @@ cat > reform <<'END'
 1900-01-01 rename Berg -> Oberberg
 END
 expect_seen --to 1950-01-01 < reform
+
+# Several lines cross a long way, just below the brackets.
+expect_seen --to 1950-01-01 < "$here/crossing.txt"
+
+{
+  for n in $(seq 12); do
+    echo "1850-01-01 found Dorf$n"
+    echo "1900-01-01 divide Dorf$n -> Oberdorf$n + Unterdorf$n"
+  done
+  for side in Ober Unter; do
+    echo "2000-01-01 merge $(seq -s ' + ' -f "${side}dorf%g" 12) -> ${side}land"
+  done
+} | expect_seen --to 1950-01-01
