@@ -2,7 +2,8 @@
 // from what's behind it. A selector, a property or an attribute that isn't known here fails the
 // test, since it might hide something. Nothing here calls the program.
 import colors { Color }
-import ./viewer { Area, Element, area_around }
+import ./gaps { Ribbon }
+import ./viewer { Area, Element, Point, area_around }
 
 // As WCAG measures it: 1 is the same color, and 21 is black on white.
 const least_contrast = 2.0
@@ -32,13 +33,21 @@ data Style { values: Map<Text, Text> }
 data Ground { area: Area, color: Color }
 
 // `open` has the tag and the classes of each element around the next shape, from the outermost.
-data Canvas { rules: List<Rule>, open: List<List<Text>> = [], grounds: List<Ground> = [] }
+data Canvas {
+  rules: List<Rule>,
+  open: List<List<Text>> = [],
+  grounds: List<Ground> = [],
+  // The width of each pale edge, by its path.
+  edges: Map<List<Point>, F64> = Map(),
+  ribbons: List<Ribbon> = [],
+}
 
 pub fn expect_visible(source: Str) {
   root = viewer.parse(source)
   sheets = root.children.filter(element => element.tag.name == "style")
   var canvas = Canvas { rules: read_rules(sheets.map(sheet => sheet.text).join("")) }
   canvas.paint(root, "", Style { values: initial_style })
+  gaps.expect_followable(canvas.ribbons)
 }
 
 // Returns them in the order in which they're applied, so that the last one wins.
@@ -93,6 +102,7 @@ fn Canvas.paint(edit self, element: Element, parent_role: Str, take style: Style
     }
     (_, "path.edge") => if style.color("stroke") is some(stroke) {
       @add_ground(extent(element), stroke, 1.0)
+      @edges[element.path()] = style.number("stroke-width")
     }
     (_, "path.line" | "circle.dot") | ("g.transfer", "line") | ("g.bracket" | "g.day", "path") => {
       expect style.has_clear_stroke()
@@ -103,6 +113,11 @@ fn Canvas.paint(edit self, element: Element, parent_role: Str, take style: Style
       @expect_contrast(extent(element), style.color("fill"), style.number("fill-opacity"))
     }
     else => {}
+  }
+
+  if parent_role == "g.lineage" and element.role() == "path.line" {
+    edge_width = @edges.get(element.path()) else 0.0
+    @ribbons.push(Ribbon(element, style.number("stroke-width"), edge_width))
   }
 
   for child in element.children { @paint(child, element.role(), style) }

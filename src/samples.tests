@@ -74,6 +74,39 @@ pub fn changes(
   made
 }
 
+// Villages are divided in 1860 and 1870, and their parts are dealt out among a few mergers in 1880,
+// so that many lines cross a long way. Some of the partners are only founded in 1875.
+pub fn tangle(seed: u32, villages: Int) -> List<Change> {
+  var rng = random.new(seed), made = List<Change>()
+  var living = List.filled_by(villages, n => "{stems[rng.below(stems.size)]} {n}")
+  made.push(Change { date: new_year(1850), verb: "found", from: [], to: living, note: "census" })
+  for year in [1860, 1870] {
+    for name in replace(edit living, []) {
+      if rng.below(2) == 0 {
+        living.push(name)
+        continue
+      }
+
+      to = List.filled_by(2 + rng.below(2), n => "{stems[rng.below(stems.size)]} {made.size}x{n}")
+      living.extend(to)
+      note = "decree {made.size}"
+      made.push(Change { date: new_year(year), verb: "divide", from: [name], to, note })
+    }
+  }
+
+  late = List.filled_by(1 + rng.below(3), n => "Neudorf {n}")
+  made.push(Change { date: new_year(1875), verb: "found", from: [], to: late, note: "charter" })
+  living.extend(late)
+  rng.shuffle(edit living)
+  for number, from in living.chunks(2 + rng.below(living.size / 2)) {
+    if from.size < 2 { continue }
+    note = "vote {number}"
+    made.push(Change { date: new_year(1880), verb: "merge", from, to: ["Land {number}"], note })
+  }
+
+  made
+}
+
 // Most tests compare two New Year's Days, so changes fall on, just before and just after those.
 fn next_date(date: Date, edit rng: Rng) -> Date {
   match rng.below(12) {

@@ -143,6 +143,26 @@ test "a traced picture keeps the rules, and marks just what the model follows" (
   )
 }
 
+type VillageCount = Int where 2 <= it <= 10
+
+// The dates decide where lines cross: after the divisions, below the brackets, or in both places.
+test "each line can be followed through a tangle, marked or not" (
+  seed: u32,
+  villages: VillageCount,
+) {
+  set_time_limit(120s)
+  var rng = random.new(seed)
+  changes = samples.tangle(seed, villages)
+  (earlier, later) = samples.two_dates(changes, edit rng)
+  busy = changes.filter(change => earlier <= change.date <= later).flat_map(change => change.to)
+  query = Query {
+    name: rng.choice(busy) else changes[0].to[0],
+    direction: if rng.below(2) == 0 { :forward } else { :back },
+  }
+
+  _ = checked_page(changes, Period { earlier, later }, query)
+}
+
 // Each line is a year, a verb, and the names on either side of the arrow.
 fn changes_of(lines: [(Int, Str, Str, Str)]) -> List<Change> {
   List.filled_by(lines.size, at => {

@@ -4,6 +4,7 @@ import html
 import time { Date }
 
 pub data Point { x: Int, y: Int }
+pub data Spot { x: F64, y: F64 }
 pub data Area { left: Int, top: Int, right: Int, bottom: Int }
 
 // One tier of a row of the axis, whose line covers `span`. The row's date is written at `date_at`,
@@ -39,6 +40,13 @@ pub data Page {
   heading: List<(Point, Text)> = [],
   samples: List<Stroke> = [],
   bands: List<Band> = [],
+}
+
+pub fn Spot.distance_to(self, other: Spot) -> F64 { (other.x - @x).hypot(other.y - @y) }
+
+// The spot that's this share of the way to the other.
+pub fn Spot.toward(self, other: Spot, share: F64) -> Spot {
+  Spot { x: @x + (other.x - @x) * share, y: @y + (other.y - @y) * share }
 }
 
 pub fn area_around(points: [Point]) -> Area {
@@ -277,6 +285,29 @@ pub fn Element.path(self) -> List<Point> {
   }
 
   points
+}
+
+// The way that a line takes, with each curve as 16 straight pieces.
+pub fn Element.course(self) -> List<Spot> {
+  spots = @path().map(point => Spot { x: F64(point.x), y: F64(point.y) })
+  var course = copy spots[..1], at = 0
+  for (_, numbers) in commands(@tag.get("d") else panic("a path has its data"))[1..] {
+    count = numbers.size.ceil_div(2)
+    pieces = if count == 1 { 1 } else { 16 }
+    for n in 1..=pieces {
+      course.push(along_curve(spots[at..=at + count], F64(n) / F64(pieces)))
+    }
+
+    at += count
+  }
+
+  course
+}
+
+// By de Casteljau's method.
+fn along_curve(controls: [Spot], share: F64) -> Spot {
+  if controls.size == 1 { return controls[0] }
+  along_curve(controls[..controls.size - 1], share).toward(along_curve(controls[1..], share), share)
 }
 
 // Splits "M1 2V3" into each letter and its numbers.
