@@ -15,7 +15,8 @@
 7. A bracket in the picture encloses its own municipalities and no others.
 8. A file with a line that begins as a founding does is never replaced by the program's output.
 9. Adding U+00AD, U+200B, U+200E, U+200F, U+2060 or U+FEFF to a name never changes an answer.
-10. Every line, arrow, bracket and name in the picture can be seen.
+10. Every line, arrow, bracket and name in the picture can be seen, and every line can be followed from its
+    founding to its end. Lines that only cross don't seem to join.
 11. A trace lists every municipality that the changes could have carried the land to or from, and no other.
 12. Between the same two dates, A's trace lists B exactly when B's trace back lists A, and "Through
     transfers" agrees.
@@ -50,8 +51,9 @@
   - It comes after another change of that day to one of its municipalities. Two transfers can still be level
     if neither hides the other, but the later one is never the higher.
   - Its arrow would run behind a name or along another arrow. It may pass a dot.
-- Lines that have to cross after a division do so on a lower tier. A brace in the margin ties a row's tiers
-  to its date.
+- Lines that have to cross do so on lower tiers of a division's row, or just below the brackets. A line that
+  stands where another has to arrive may first step aside. A trace's marks never change how they cross.
+- A brace in the margin ties a row's tiers to its date.
 - Each municipality that's called NAME on some day between the dates, both included, gets one paragraph
   of a trace, even if it loses the name and gets it back. They're in order of the first such day, or in a
   trace back the last. A name that's given and lost within one day is on no day.

@@ -16,6 +16,10 @@ In the picture, a day's changes share a row, and are level with its one date in 
 taller if they can't all be level and still be seen, as when a merger's result is renamed on the same day,
 or an arrow would run behind a name. Those changes go lower, and a brace in the margin ties them to the date.
 
+Lines that have to cross take turns. One runs level across the others, with a short gap in each that it
+passes, so none of its way across is hidden. No tangle is too dense for that, but the picture grows taller
+by up to 52 pixels for each turn. The branches of one merger or division do run together near its dot or name.
+
 | Option | Meaning |
 |-|-|
 | `--from`, `--to` | The two dates. By default they're the register's first and last. |
@@ -138,8 +142,10 @@ bracket's and each lineage's members, and of those that a trace reaches. The res
     that NOTES.md gives. No arrow runs behind a name or along another, and no two junctions touch.
 - **By the picture's own style sheet** (src/paint.tests), on the example and on made-up registers: that
   each line, arrow, bracket and name is painted, with a contrast of at least 2 to 1 to what's behind it.
-- **In Chromium** (test/seen.sh, which is skipped without it), on four pictures: that each of those
-  shows in the pixels, as does every letter.
+  Also, on made-up tangles too, that lines only come near each other with a pale edge between them, that
+  no gap is over 16 pixels, and that two thirds of each stretch of a line are left (src/gaps.tests).
+- **In Chromium** (test/seen.sh, which is skipped without it), on six pictures: that each of those
+  shows in the pixels, as does every letter, and two thirds of each crossing line's way across.
 
 How wide a name is in the viewer's font is an estimate, so a long run of very wide letters, such as
 ÆÆÆÆÆÆÆÆ, can spill off its plate.

@@ -1,9 +1,10 @@
 // Draws one lineage, as shapes whose meaning tests can still see. svg.stet gives them their looks.
 import time { Date }
 import unicode
+import ./crossing
 import ./lineages { Line }
 import ./marks { Mark, Marks }
-import ./placement { Placement }
+import ./placement { Bend, Placement, TrackId }
 import ./register
 import ./storyline { Plot, Stage }
 import ./timeline { Phase, Slot, Timeline }
@@ -11,6 +12,10 @@ import ./traces { Query }
 import ./untangle
 
 pub const label_height = 18
+
+// This leaves room for a bracket's number, and for a line to step aside in a crossing.
+const least_half_width = 32
+expect 2 * least_half_width >= crossing.least_spacing
 
 // A bend lies between these two distances above its row's level, so that it ends at a label's top.
 const bend_start = Phase.change.above
@@ -43,11 +48,11 @@ pub fn Figure.new(take plot: Plot) -> Figure {
   half_widths = plot.lineage.municipalities.map(municipality => {
     widest =
       municipality.names.map(name => label_width(name.text)).max() else panic("it has a name")
-    max(widest / 2 + 6, 32)  // The minimum leaves room for a bracket's number.
+    max(widest / 2 + 6, least_half_width)
   })
 
-  slots = timeline.slots_of(plot, story)
   placed = placement.place(plot, story, half_widths)
+  slots = timeline.slots_of(plot, story, placed.tier_counts(story.stages.size))
   Figure { plot, stages: story.stages, slots, placement: placed }
 }
 
@@ -57,7 +62,10 @@ pub fn Figure.stage_count(self) -> Int { @stages.size }
 
 pub fn Figure.slots_needed(self) -> List<Slot> {
   originals = @plot.lineage.municipalities.filter(municipality => municipality.is_original)
-  @slots + originals.map(original => Slot { date: original.founded, phase: :founding })
+  turns = @placement.bends.flat_map(
+    bend => bend.moves.map(move => @slots[bend.stage].lower_by(move.tier))
+  )
+  @slots + turns + originals.map(original => Slot { date: original.founded, phase: :founding })
 }
 
 // The viewer chooses the font, so this is a generous guess for bold Helvetica of 12 pixels.
@@ -135,11 +143,24 @@ fn Figure.first_level(self, rows: Timeline, line: Line) -> Int? {
   rows.levels[Slot { date: municipality.founded, phase: :founding }]
 }
 
+fn Figure.level(self, rows: Timeline, stage: Size, tier: Int) -> Int {
+  rows.levels[@slots[stage].lower_by(tier)]
+}
+
 fn Figure.add_lines(self, edit shapes: Shapes, rows: Timeline, marks: Marks) {
-  for track in @placement.tracks {
+  // In a crossing, the tiers on which each line leaves its old track and reaches its new one.
+  var leaves = Map<TrackId, Int>(), arrives = Map<TrackId, Int>()
+  for bend in @placement.bends {
+    if bend.moves.is_empty() or not @stages[bend.stage].is_crossing { continue }
+    leaves[bend.from] = bend.moves[0].tier
+    arrives[bend.to] = bend.moves[bend.moves.size - 1].tier
+  }
+
+  for id, track in @placement.tracks {
     line = track.line else continue
-    bottom = track.bottom.map(stage => rows.levels[@slots[stage]] - bend_start) else rows.bottom
-    bent_in = track.top.map(stage => rows.levels[@slots[stage]] - bend_end)
+    bottom = track.bottom.map(stage => @level(rows, stage, leaves.get(id) else 0) - bend_start)
+      else rows.bottom
+    bent_in = track.top.map(stage => @level(rows, stage, arrives.get(id) else 0) - bend_end)
     if @first_level(rows, line) is some(founded) and not (bent_in is some(top) and top > founded) {
       if bottom < founded { continue }
       shapes.add_stretches(line, track.x, founded, bottom, marks)
@@ -159,15 +180,22 @@ fn Figure.add_lines(self, edit shapes: Shapes, rows: Timeline, marks: Marks) {
     }
   }
 
-  for bend in @placement.bends {
-    (from, to) = (@placement.tracks[bend.from], @placement.tracks[bend.to])
-    (some(giver), some(taker)) = (from.line, to.line) else panic("a fence never bends")
-    y = rows.levels[@slots[bend.stage]]
-    if @first_level(rows, giver) is some(founded) and y < founded { continue }
+  for bend in @placement.bends { @add_bend(edit shapes, rows, bend, marks) }
+}
+
+fn Figure.add_bend(self, edit shapes: Shapes, rows: Timeline, bend: Bend, marks: Marks) {
+  (from, to) = (@placement.tracks[bend.from], @placement.tracks[bend.to])
+  (some(giver), some(taker)) = (from.line, to.line) else panic("a fence never bends")
+  for at, move in bend.moves {
+    y = @level(rows, bend.stage, move.tier)
+    if at > 0 {
+      stepped_aside = @level(rows, bend.stage, bend.moves[at - 1].tier) - bend_end
+      shapes.add_stretches(giver, move.from, stepped_aside, y - bend_start, marks)
+    }
 
     shapes.curves.push(Curve {
-      from: Point { x: from.x, y: y - bend_start },
-      to: Point { x: to.x, y: y - bend_end },
+      from: Point { x: move.from, y: y - bend_start },
+      to: Point { x: move.to, y: y - bend_end },
       is_crossing: @stages[bend.stage].is_crossing,
       mark: marks.between(giver, y - bend_start, taker, y - bend_end),
     })

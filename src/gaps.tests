@@ -24,21 +24,31 @@ pub fn Ribbon.new(line: Element, width: F64, edge_width: F64) -> Ribbon {
 
 // The ribbons are in the order of their painting. A junction's branches are meant to run together,
 // so they're left to tracing.tests, which expects them to touch no other change or line.
-pub fn expect_followable(painted: [Ribbon]) {
+pub fn expect_followable(painted: [Ribbon], names: [Area]) {
   ribbons = painted.filter(ribbon => ribbon.from.x == ribbon.to.x or ribbon.edge_width > 0.0)
   for at, ribbon in ribbons {
     ribbon.expect_shows_under(ribbons[at + 1..].filter(other => ribbon.may_meet(other)))
+    for name in names { ribbon.expect_clear_of(name) }
   }
 }
 
-// Whether they're near each other, and aren't two pieces of one line.
-fn Ribbon.may_meet(self, other: Ribbon) -> Bool {
+fn Ribbon.is_near(self, area: Area) -> Bool {
   Area { left, top, right, bottom } = @area
-  Area { left: left - 16, top: top - 16, right: right + 16, bottom: bottom + 16 }.touches(
-    other.area
-  )
-    and @to != other.from
-    and other.to != @from
+  area.touches(Area { left: left - 16, top: top - 16, right: right + 16, bottom: bottom + 16 })
+}
+
+// Two pieces of one line don't count.
+fn Ribbon.may_meet(self, other: Ribbon) -> Bool {
+  @is_near(other.area) and @to != other.from and other.to != @from
+}
+
+// A line that passes another's name leaves room for that one to be seen coming out of it.
+fn Ribbon.expect_clear_of(self, name: Area) {
+  x = (name.left + name.right) / 2
+  if not @is_near(name) or x == @from.x or x == @to.x { return }
+  for y in [name.top, name.bottom] {
+    expect not @reaches(Spot { x: F64(x), y: F64(y) }, @edge_width / 2.0 + least_clearance)
+  }
 }
 
 // Wherever it comes near a later line, that one's edge parts them. Each such gap is short, the line

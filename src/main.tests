@@ -18,6 +18,7 @@ const valley = """
 
 const example: [u8] = embed "../examples/talberg.txt"
 const tangle: [u8] = embed "../test/tangle.txt"
+const long_crossing: [u8] = embed "../test/crossing.txt"
 
 fn with_tool(scene: fn()) {
   scenarios.run(main, autostart: false, files: [("valley", valley), ("old", "an old file")], scene)
@@ -1141,6 +1142,32 @@ test "divisions of one day are level even if their lines then cross" with scenar
     expect band.drawings[0].strokes.any(stroke => stroke.kind is :crossing)
     expect rows_seen(band).filter(row => row.starts_with("1910"))
       == ["1910-01-01 Oberberg Oberried Obertal Unterberg Unterried Untertal"]
+  })
+}
+
+// Follows the line down from its name in the later date's row, to the entry of its merger.
+fn merger_reached(drawing: viewer.Drawing, name: Str) -> Text {
+  var at = drawing.marks.last_where(mark => mark.is_compared and mark.name == name)?.at
+    else panic("it's in that row")
+  while drawing.strokes.first_where(one => one.from.x == at.x and one.from.y <= at.y < one.to.y)
+      is some(stroke) {
+    at = stroke.to
+  }
+
+  drawing.marks.filter(mark => mark.at.x == at.x).max_by(mark => mark.at.y)?.remark
+    else panic("the line has a mark")
+}
+
+test "lines that cross a long way can be followed to their mergers" with scenarios {
+  with_tool(() => {
+    drawing = saved_band(long_crossing.utf8_lossy(), "--to 1950-01-01").drawings[0]
+    for name in ["Hochwald", "Lindenberg", "Grosswangen"] {
+      expect merger_reached(drawing, name).ends_with("-> Waldkirch")
+    }
+
+    for name in ["Mühlhausen", "Schönenberg"] {
+      expect merger_reached(drawing, name).ends_with("-> Oberhausen")
+    }
   })
 }
 

@@ -40,6 +40,7 @@ data Canvas {
   // The width of each pale edge, by its path.
   edges: Map<List<Point>, F64> = Map(),
   ribbons: List<Ribbon> = [],
+  names: List<Area> = [],
 }
 
 pub fn expect_visible(source: Str) {
@@ -47,7 +48,7 @@ pub fn expect_visible(source: Str) {
   sheets = root.children.filter(element => element.tag.name == "style")
   var canvas = Canvas { rules: read_rules(sheets.map(sheet => sheet.text).join("")) }
   canvas.paint(root, "", Style { values: initial_style })
-  gaps.expect_followable(canvas.ribbons)
+  gaps.expect_followable(canvas.ribbons, canvas.names)
 }
 
 // Returns them in the order in which they're applied, so that the last one wins.
@@ -95,7 +96,7 @@ fn Canvas.paint(edit self, element: Element, parent_role: Str, take style: Style
     if rule.selects(@open) { style.values[rule.property] = rule.value }
   }
 
-  style.expect_in_bounds(parent_role, element.tag.name)
+  style.expect_in_bounds(parent_role, element.role())
   match (parent_role, element.role()[..]) {
     (_, "rect" | "rect.paper") => if style.color("fill") is some(fill) {
       @add_ground(extent(element), fill, style.number("fill-opacity"))
@@ -120,13 +121,16 @@ fn Canvas.paint(edit self, element: Element, parent_role: Str, take style: Style
     @ribbons.push(Ribbon(element, style.number("stroke-width"), edge_width))
   }
 
+  if parent_role == "g.name" and element.role() == "rect" { @names.push(extent(element)) }
+
   for child in element.children { @paint(child, element.role(), style) }
   _ = @open.pop()
 }
 
 // Paint that spreads far from its shape could cover others, or take a name off its plate.
-fn Style.expect_in_bounds(self, parent_role: Str, tag: Str) {
-  expect @number("stroke-width") <= 10.0
+fn Style.expect_in_bounds(self, parent_role: Str, role: Str) {
+  (tag, _) = role.cut('.')
+  expect @number("stroke-width") <= if role == "path.edge" { 12.0 } else { 10.0 }
   if tag == "path" and parent_role != "g.transfer" { expect @color("fill") is none }
   if tag == "text" and parent_role == "g.name" {
     expect @values["text-anchor"] == "middle" and @number("font-size") <= 12.0

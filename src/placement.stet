@@ -1,5 +1,6 @@
 // Turns a storyline's orders into distances from the left. A line runs straight down for as long as
 // it can, and each such stretch is a track.
+import ./crossing { Move }
 import ./lineages { Line }
 import ./spacing { Spacing }
 import ./storyline { Enclosure, Plot, Stage, Storyline, splice }
@@ -21,8 +22,8 @@ pub data Track {
   is_in_period: Bool = false,
 }
 
-// In this stage, a line leaves one track for another.
-pub data Bend { stage: Size, from: TrackId, to: TrackId }
+// In this stage, a line leaves one track for another. It makes no moves if it isn't yet founded.
+pub data Bend { stage: Size, from: TrackId, to: TrackId, moves: List<Move> = [] }
 
 pub data Placement { tracks: List<Track> = [], bends: List<Bend> = [], width: Int = 0 }
 
@@ -61,6 +62,7 @@ pub fn place(plot: Plot, story: Storyline, half_widths: [Int]) -> Placement {
 
   var placement = take walk.placement
   placement.spread(walk.neighbors)
+  placement.route(plot, story)
   placement
 }
 
@@ -182,6 +184,39 @@ fn Placement.spread(edit self, neighbors: [(Int, Int)]) {
   room = Spacing(@tracks.map(track => track.half_width), neighbors)
   for id, x in room.balanced(pulls) { @tracks[id].x = x }
   @width = room.width
+}
+
+// Gives each bend its moves. A junction's branches all bend at once.
+fn Placement.route(edit self, plot: Plot, story: Storyline) {
+  var crossings = Map<Size, List<(Size, Move)>>()
+  for at, edit bend in @bends {
+    (from, to, stage) = (@tracks[bend.from], @tracks[bend.to], story.stages[bend.stage])
+    line = from.line else panic("a fence never bends")
+    if plot.date_of(stage.turn) < plot.lineage.municipalities[line].founded { continue }
+
+    move = Move { from: from.x, to: to.x }
+    if stage.is_crossing {
+      crossings.get_or_insert(bend.stage, []).push((at, move))
+    } else {
+      bend.moves = [move]
+    }
+  }
+
+  for _, wanted in crossings {
+    for at, moves in crossing.take_turns(wanted.map(((_, move)) => move)) {
+      @bends[wanted[at].0].moves = moves
+    }
+  }
+}
+
+// How many tiers each stage's bends take, which is one unless lines take turns.
+pub fn Placement.tier_counts(self, stage_count: Size) -> List<Int> {
+  var counts = List.filled(stage_count, 1)
+  for bend in @bends {
+    for move in bend.moves { counts[bend.stage] = max(counts[bend.stage], move.tier + 1) }
+  }
+
+  counts
 }
 
 // The left and right edges of each bracket, by its number.

@@ -173,7 +173,7 @@ fn lineage(shapes: Shapes, left: Int, bottom: Int, color: Int) -> Html {
     }
   }
 
-  parts.extend(shapes.curves.map(one => curve(one)))
+  parts.extend(shapes.curves.map(one => if one.is_crossing { overpass(one) } else { branch(one) }))
   var leaving = Map<Point, Int>()
   for one in shapes.arrows { leaving.increment(one.from) }
   parts.extend(shapes.arrows.map(one => arrow(one, leaving[one.from] > 1)))
@@ -197,13 +197,23 @@ fn bracket(frame: Frame) -> Html {
     """
 }
 
-// A line that crosses others has a pale edge, so that it doesn't seem to join them.
-fn curve(shape: Curve) -> Html {
+fn branch(shape: Curve) -> Html {
   (from, to) = (shape.from, shape.to)
   middle = (from.y + to.y) / 2
   path = "M{from.x} {from.y}C{from.x} {middle} {to.x} {middle} {to.x} {to.y}"
-  edge: Html = if shape.is_crossing { "<path class='edge' d='{path}'/>" } else { "" }
-  "{edge}<path class='{line_class(shape.mark)}' d='{path}'/>\n"
+  "<path class='{line_class(shape.mark)}' d='{path}'/>\n"
+}
+
+// A line that crosses others runs level between two round corners, which keeps it clear of the
+// names above. It has a pale edge, so that it doesn't seem to join the lines that it passes.
+fn overpass(shape: Curve) -> Html {
+  (from, to) = (shape.from, shape.to)
+  middle = (from.y + to.y) / 2
+  corner = ((to.x - from.x) / 2).clamp(from.y - middle, middle - from.y)
+  across = "{from.x + corner} {middle}h{to.x - from.x - 2 * corner}"
+  path = "M{from.x} {from.y}Q{from.x} {middle} {across}Q{to.x} {middle} {to.x} {to.y}"
+  edge = if shape.mark is :unmarked { "edge" } else { "edge wide" }
+  "<path class='{edge}' d='{path}'/><path class='{line_class(shape.mark)}' d='{path}'/>\n"
 }
 
 // Two arrows may leave a line back to back. Each tail then moves to its own side, so both can be

@@ -177,6 +177,21 @@ fn changes_of(lines: [(Int, Str, Str, Str)]) -> List<Change> {
   })
 }
 
+test "twelve villages' halves can be followed to the two mergers that they go into" {
+  (uppers, lowers) =
+    (List.filled_by(12, n => "Oberdorf{n + 1}"), List.filled_by(12, n => "Unterdorf{n + 1}"))
+  var lines = List<(Int, Text, Text, Text)>()
+  for n in 0..12 {
+    lines.push((1850, "found", "", "Dorf{n + 1}"))
+    lines.push((1900, "divide", "Dorf{n + 1}", "{uppers[n]} {lowers[n]}"))
+  }
+
+  lines.push((2000, "merge", uppers.join(" "), "Oberland"))
+  lines.push((2000, "merge", lowers.join(" "), "Unterland"))
+  changes = changes_of(lines.map(((year, verb, from, to)) => (year, verb[..], from[..], to[..])))
+  _ = checked_page(changes, Period { earlier: new_year(1850), later: new_year(each(1950, 2000)) })
+}
+
 test "a wide merger and a wide division beside it don't run together" {
   reform = [(1860, "merge", "A B C D E F G H", "X"), (1860, "divide", "M", "N O P Q R S T U")]
   first = each(0, 1)

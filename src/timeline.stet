@@ -21,6 +21,8 @@ const most_quiet_room = 30
 // A date and a phase make a row. Its first tier is level with its date, and any others lie below.
 pub data Slot { date: Date, phase: Phase, tier: Int = 0 }
 
+pub fn Slot.lower_by(self, tiers: Int) -> Slot { Slot { ..self, tier: @tier + tiers } }
+
 pub data Timeline { levels: Map<Slot, Int>, bottom: Int }
 
 // What the tiers of one round hold so far. They count from `first`, and there's always one.
@@ -60,10 +62,11 @@ fn Tiers.add_arrow(edit self, giver: Line, taker: Line, order: [Line]) -> Int {
   tier
 }
 
-// Returns a slot for each stage. Each round and each crossing begins on a new tier.
-pub fn slots_of(plot: Plot, story: Storyline) -> List<Slot> {
+// Returns the first slot of each stage. Each round and each crossing begins on a new tier, and a
+// crossing takes as many as `tier_counts` says.
+pub fn slots_of(plot: Plot, story: Storyline, tier_counts: [Int]) -> List<Slot> {
   var slots = List<Slot>(), order = copy story.start, tiers = Tiers { first: 0 }
-  for stage in story.stages {
+  for number, stage in story.stages {
     phase: Phase = match stage.turn {
       :event(_) => :change
       :earlier_date => :earlier_date
@@ -77,7 +80,9 @@ pub fn slots_of(plot: Plot, story: Storyline) -> List<Slot> {
     }
 
     var tier = tiers.first
-    if not stage.is_crossing and stage.turn is :event(at) {
+    if stage.is_crossing {
+      tiers.arrows.grow_to(tier_counts[number], [])
+    } else if stage.turn is :event(at) {
       tier += tiers.add(plot, plot.lineage.events[at], order)
     }
 

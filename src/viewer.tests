@@ -266,7 +266,7 @@ pub fn Element.path(self) -> List<Point> {
   for (letter, numbers) in commands(@tag.get("d") else panic("a path has its data")) {
     for step in numbers.chunks(2) {
       match letter {
-        'M' | 'C' => {
+        'M' | 'C' | 'Q' => {
           x = step[0]
           y = step[1]
         }
