@@ -174,6 +174,15 @@ test "a comment after an entry is refused" with scenarios {
   })
 }
 
+test "a colon in a name is refused" with scenarios {
+  with_tool(() => {
+    expect run_command("compare -", input: "1850-01-01 found Au + S:t Anna + Egg\n") == failure(
+      1,
+      "line 1: a name can't contain a colon, and a note's colon needs a space after it",
+    )
+  })
+}
+
 test "a request that can't be met exits with 2, and lost output with 3" with scenarios {
   with_tool(() => {
     expect run_command("compare x") == failure(2, `"x": no such file or folder`)
