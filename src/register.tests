@@ -79,6 +79,36 @@ test "a # anywhere among an entry's names is refused as a comment, and in a note
   }
 }
 
+test "a colon among an entry's names is refused, unless it begins a note as a writer would" (
+  seed: u32,
+  count: EventCount,
+) {
+  for change in samples.changes(seed, count).last_items(3) {
+    written = change.written()
+    (start, end) =
+      ("{change.date} {change.verb} ".size, written.find(':') else panic("it has a note"))
+    for at in start..=end {
+      (head, rest) = (written[..at], written[at..])
+      for text in ["{head}:{rest}", "{head}:{written[at..end]}"] {
+        expect mistake_in("# The lake\n{text}")
+          == if text.size == at + 1 or text[at + 1] == ' ' {
+            mistake_in("# The lake\n{head}")
+          } else {
+            "2: a name can't contain a colon, and a note's colon needs a space after it"
+          }
+      }
+    }
+  }
+}
+
+test "any space may follow a note's colon, and later colons are text" {
+  gap = each(" ", "\t", "\u{a0}")
+  register =
+    parse("title:S:t Anna\n#S:t Anna\n1850-01-01 found Au:{gap}at 10:30\n1850-01-01 found Egg:\r\n")
+  expect register.title == "S:t Anna"
+  expect register.entries.map(entry => entry.note) == ["at 10:30", ""]
+}
+
 test "names match whatever their case, and however an accent was typed" {
   expect name_key("RU\u{308}TI  am See") == name_key("Rüti am See")
   expect name_key("Ruti") != name_key("Rüti")
