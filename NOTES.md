@@ -30,6 +30,7 @@
   has nothing else is a missing name. Notes and the title keep them, and other invisible characters count.
 - Lines end with LF or CR LF. Any other line break inside a line is refused, even in a comment.
 - A name can't contain `+`, `:`, `->` or `#`. In a note or the title, `#` is ordinary text.
+- A tab or a no-break space will do for the space after a note's colon, but an invisible character won't.
 - A merger or a division whose result has a party's name carries that party on. It doesn't found a
   second municipality of that name.
 - Two municipalities can't have the same name at once. A name that's free again can be reused.

@@ -47,7 +47,7 @@ It's UTF-8 text, in a file or, with `-`, on standard input.
     # A comment has a line of its own.
     1850-01-01 found Oberau + Unterau + Egg + Moos
     1893-01-01 merge Oberau + Unterau -> Au
-    1911-04-01 transfer Moos -> Au: anything after a colon is a note
+    1911-04-01 transfer Moos -> Au: anything after a colon and a space is a note
     1934-01-01 merge Egg + Moos -> Egg
     1952-07-01 rename Au -> Au am See
     1972-01-01 divide Egg -> Egg + Neuegg
@@ -56,6 +56,8 @@ It's UTF-8 text, in a file or, with `-`, on standard input.
 - A name on both sides of the arrow carries on, as Egg does in 1934 and 1972.
 - A change takes effect at the start of its day. Lines can be in any order, but those of one day
   happen as they're written.
+- A name can't contain a colon. An entry is refused unless its first colon has a space after it, or ends
+  the line.
 - To share a municipality out among its neighbors, transfer land to all but one of them, and then
   merge it into the last.
 
@@ -119,7 +121,7 @@ bracket's and each lineage's members, and of those that a trace reaches. The res
   name, the wording of refusals, the default dates and the exit codes. Saving is also tried with
   simulated crashes and disk failures, and with a register that's saved there during the run.
 - **On made-up registers:**
-  - No kind of line break hides an entry in the line before it, and a `#` in a name is refused.
+  - No kind of line break hides an entry in the line before it, and a `#` or a colon in a name is refused.
   - Adding a soft hyphen, or another of the six invisible characters in NOTES.md, to a name changes
     no answer.
   - Names are listed with their accents ignored.

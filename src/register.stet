@@ -29,6 +29,7 @@ pub type Mistake =
   | bad_form(Kind)
   | named_twice(Text)
   | comment_in_name
+  | colon_in_name
   | control_character
   | odd_line_break
   | second_title
@@ -42,6 +43,7 @@ pub fn Mistake.message(self) -> Text {
     :bad_form(kind) => "expected the form \"{kind.form}\""
     :named_twice(name) => "{name} is named twice"
     :comment_in_name => "a name can't contain #, and a comment needs a line of its own"
+    :colon_in_name => "a name can't contain a colon, and a note's colon needs a space after it"
     :control_character => "the line has a control character"
     :odd_line_break => "the line has a line break that isn't LF or CR LF"
     :second_title => "the register already has a title"
@@ -153,6 +155,10 @@ fn parse_entry(line: Int, content: Str) -> Entry {
   (change, note) = content.cut(':')
   (day, after_day) = change.cut(' ')
   date = Date.parse(day) else fail Mistake.bad_date(day)
+  if note is some(text) and not (text.is_empty() or text.starts_with(" ")) {
+    fail Mistake.colon_in_name
+  }
+
   (verb, names) = (after_day else "").cut(' ')
   kind =
     Kind.all.first_where(each_kind => each_kind.verb == verb) else fail Mistake.unknown_verb(verb)
