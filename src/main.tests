@@ -565,6 +565,37 @@ test "a pasted name matches itself" with scenarios {
   })
 }
 
+test "a name that's pasted with marks of direction, or fillers, is the same municipality"
+    with scenarios {
+  with_tool(() => {
+    input = "1850-01-01 found Egg + Moos\n1900-01-01 merge Egg + Moos -> Egg\u{202c}\n"
+    expect run_command("trace - Egg --back", input: input) == CommandResult {
+      stdout: """
+        Where Egg came from
+          On 1850-01-01: Egg + Moos
+            1900-01-01 merge Egg + Moos -> Egg
+          On 1900-01-01: Egg
+
+        """,
+    }
+
+    mixed = """
+      1850-01-01 found \u{202a}Egg\u{202c} + Mo\u{2063}os + Au + A\u{200c}u
+      1900-01-01 merge E\u{34f}gg + \u{61c}Moos + A\u{200c}u -> Ried\u{3164}
+
+      """
+    expect run_command("compare - --only \u{2066}Egg\u{2069}", input: mixed) == CommandResult {
+      stdout: """
+        Bracket 1
+          On 1850-01-01: A\u{200c}u + Egg + Moos
+            1900-01-01 merge Egg + Moos + A\u{200c}u -> Ried
+          On 1900-01-01: Ried
+
+        """,
+    }
+  })
+}
+
 const invisibles = ["\u{ad}", "\u{200b}", "\u{200e}", "\u{200f}", "\u{2060}", "\u{feff}"]
 
 // Adds invisible characters to an ASCII name, at its ends and inside it.
