@@ -271,7 +271,7 @@ test "a file that has a founding is never replaced, whatever else it holds" (
   set_time_limit(120s)
   var rng = random.new(seed)
   line_break = samples.one_of(["\n", "\r\n", "\r", "\u{c}", "\u{85}", "\u{2028}"], edit rng)
-  indent = samples.one_of(["", "  ", "\t", "\u{a0}", "\u{feff}", "\u{200e} "], edit rng)
+  indent = samples.one_of(["", "  ", "\t", "\u{a0}", "\u{feff}", "\u{200e} ", "\u{202a}"], edit rng)
   gap = samples.one_of([" ", "  ", "\t", "\u{a0}"], edit rng)
   rest = samples.one_of([" A", " A +", "\tA # B", ": census", "\n"], edit rng)
   founding = "{indent}{samples.new_year(rng.below(10_000))}{gap}found{rest}"
@@ -596,13 +596,13 @@ test "a name that's pasted with marks of direction, or fillers, is the same muni
   })
 }
 
-const invisibles = ["\u{ad}", "\u{200b}", "\u{200e}", "\u{200f}", "\u{2060}", "\u{feff}"]
+const invisibles = samples.invisibles()
 
 // Adds invisible characters to an ASCII name, at its ends and inside it.
 fn pasted(name: Str, edit rng: random.Rng) -> Text {
   var text = copy name
   for at in [name.size, rng.below(name.size + 1), 0] {
-    if rng.below(2) == 0 { text.insert(at, samples.one_of(invisibles, edit rng)) }
+    if rng.below(2) == 0 { text.insert(at, invisibles[rng.below(invisibles.size)]) }
   }
 
   text

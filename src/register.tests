@@ -120,6 +120,18 @@ test "a note and the title keep their invisible characters, and a name keeps any
   expect register.entries[0].to == ["Au", "A\u{200c}u", "A\u{200d}u"]
 }
 
+test "of all characters, just the invisible ones make no difference to a name" {
+  set_time_limit(120s)
+  for code in 0..=0x10ffff {
+    c = Char.of(u32(code)) else continue
+    is_listed = samples.invisible_ranges.any(((first, last)) => first <= code <= last)
+    expect (name_key(without_invisibles("A{c}u")) == name_key("Au")) == is_listed
+    if is_listed {
+      expect parse("1850-01-01 found {c}A{c}u{c}") == parse("1850-01-01 found Au")
+    }
+  }
+}
+
 test "a line that can't be read is named" {
   expect mistake_in("\n1900-02-29 found A")
     == `2: expected a date such as 1850-12-31, but found "1900-02-29"`

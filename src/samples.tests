@@ -13,6 +13,36 @@ pub data Change { date: Date, verb: Text, from: List<Text>, to: List<Text>, note
 // These differ in length, so that lines need different amounts of room.
 const stems = ["Au", "Wil", "Sankt Jost", "Oberdorf am Walensee"]
 
+// Default_Ignorable_Code_Point, from Unicode's DerivedCoreProperties.txt, without U+200C, U+200D
+// and the variation selectors: U+180B to U+180D, U+180F, U+FE00 to U+FE0F and U+E0100 to U+E01EF.
+pub const invisible_ranges = [
+  (0xad, 0xad),
+  (0x34f, 0x34f),
+  (0x61c, 0x61c),
+  (0x115f, 0x1160),
+  (0x17b4, 0x17b5),
+  (0x180e, 0x180e),
+  (0x200b, 0x200b),
+  (0x200e, 0x200f),
+  (0x202a, 0x202e),
+  (0x2060, 0x206f),
+  (0x3164, 0x3164),
+  (0xfeff, 0xfeff),
+  (0xffa0, 0xffa0),
+  (0xfff0, 0xfff8),
+  (0x1bca0, 0x1bca3),
+  (0x1d173, 0x1d17a),
+  (0xe0000, 0xe00ff),
+  (0xe01f0, 0xe0fff),
+]
+
+// The first and the last character of each range.
+pub fn invisibles() -> List<Text> {
+  var codes = invisible_ranges.flat_map(((first, last)) => [first, last].map(code => code))
+  codes.dedup()
+  codes.map(code => "{Char.of(u32(code)) else panic("it's a character")}")
+}
+
 pub fn one_of(choices: [Str], edit rng: Rng) -> Text { choices[rng.below(choices.size)] }
 
 pub fn new_year(year: Int) -> Date { Date.of(year, 1, 1) else panic("that's a year") }
