@@ -14,7 +14,8 @@
 6. Partners lie side by side before they join, and unrelated histories are drawn apart.
 7. A bracket in the picture encloses its own municipalities and no others.
 8. A file with a line that begins as a founding does is never replaced by the program's output.
-9. Adding U+00AD, U+200B, U+200E, U+200F, U+2060 or U+FEFF to a name never changes an answer.
+9. Adding an invisible character to a name never changes an answer. Those are all that Unicode calls default
+   ignorable, apart from U+200C, U+200D and the variation selectors.
 10. Every line, arrow, bracket and name in the picture can be seen, and every line can be followed from its
     founding to its end. Lines that only cross don't seem to join.
 11. A trace lists every municipality that the changes could have carried the land to or from, and no other.
@@ -26,8 +27,9 @@
 
 ## Other rules
 - Names match whatever their case and spacing, and however an accent was typed. Accents count.
-- Rule 9's six characters are dropped from names, in the register and on the command line, so a name that
-  has nothing else is a missing name. Notes and the title keep them, and other invisible characters count.
+- Rule 9's characters are dropped from names, in the register and on the command line, so a name that
+  has nothing else is a missing name. Notes and the title keep them.
+- Mongolian's free variation selectors, U+180B to U+180D and U+180F, are variation selectors too, and count.
 - Lines end with LF or CR LF. Any other line break inside a line is refused, even in a comment.
 - A name can't contain `+`, `:`, `->` or `#`. In a note or the title, `#` is ordinary text.
 - A tab or a no-break space will do for the space after a note's colon, but an invisible character won't.

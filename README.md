@@ -58,6 +58,9 @@ It's UTF-8 text, in a file or, with `-`, on standard input.
   happen as they're written.
 - A name can't contain a colon. An entry is refused unless its first colon has a space after it, or ends
   the line.
+- Invisible characters, which pasted text often has, are dropped from names. Those are all that Unicode calls
+  default ignorable, except U+200C, U+200D and the variation selectors. These can be part of a spelling, so
+  they still count, and a name with one differs from the same name without it.
 - To share a municipality out among its neighbors, transfer land to all but one of them, and then
   merge it into the last.
 
@@ -122,8 +125,8 @@ bracket's and each lineage's members, and of those that a trace reaches. The res
   simulated crashes and disk failures, and with a register that's saved there during the run.
 - **On made-up registers:**
   - No kind of line break hides an entry in the line before it, and a `#` or a colon in a name is refused.
-  - Adding a soft hyphen, or another of the six invisible characters in NOTES.md, to a name changes
-    no answer.
+  - Adding an invisible character to a name changes no answer. Every character of Unicode is also tried in
+    one name, and just those are dropped.
   - Names are listed with their accents ignored.
   - `-o` doesn't overwrite a file that has a founding, whatever else it holds, even if it's piped in.
 - **Against a plain model** (src/model.tests), on made-up registers whose lines are shuffled and

@@ -73,7 +73,14 @@ pub fn name_key(name: Str) -> Text { unicode.name_key(single_spaced(name)) }
 
 // Text that's copied from elsewhere often has these, and they're no part of a name.
 fn is_invisible(c: Char) -> Bool {
-  c is '\u{ad}' | '\u{200b}' | '\u{200e}' | '\u{200f}' | '\u{2060}' | '\u{feff}'
+  unicode.is_default_ignorable(c) and not is_joiner(c) and not is_variation_selector(c)
+}
+
+// These two kinds can be part of a spelling.
+fn is_joiner(c: Char) -> Bool { c is '\u{200c}' | '\u{200d}' }
+
+fn is_variation_selector(c: Char) -> Bool {
+  c is '\u{180b}'..='\u{180d}' | '\u{180f}' | '\u{fe00}'..='\u{fe0f}' | '\u{e0100}'..='\u{e01ef}'
 }
 
 pub fn without_invisibles(text: Str) -> Text { unicode.split_where(text, is_invisible).join("") }

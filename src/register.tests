@@ -114,7 +114,7 @@ test "names match whatever their case, and however an accent was typed" {
   expect name_key("Ruti") != name_key("Rüti")
 }
 
-test "a note and the title keep their invisible characters, and a name keeps any others" {
+test "a note and the title keep their invisible characters, and a name keeps its joiners" {
   register = parse("title: A\u{ad}u\n1850-01-01 found Au + A\u{200c}u + A\u{200d}u: de\u{ad}cree")
   expect register.title == "A\u{ad}u" and register.entries[0].note == "de\u{ad}cree"
   expect register.entries[0].to == ["Au", "A\u{200c}u", "A\u{200d}u"]
