@@ -183,6 +183,36 @@ test "a colon in a name is refused" with scenarios {
   })
 }
 
+test "two entries on one line are refused" with scenarios {
+  input = "1850-01-01 found Au + Egg\n1900-01-01 merge Au + Egg -> Auegg1850-01-01 found Moos\n"
+  with_tool(() => {
+    expect run_command("compare -", input: input)
+      == failure(1, "line 2: the line seems to hold two entries")
+  })
+}
+
+test "a name may have a date, and a note, a comment or the title an entry or a colon"
+    with scenarios {
+  input = """
+    title:Au after 1850-01-01 found Au
+    #1890-01-01 merge Au + Egg -> S:t Anna
+    1850-01-01 found Au + Egg (until 1900-01-01):
+    1900-01-01 merge Au + Egg (until 1900-01-01) -> Au: at 10:30, see 1850-01-01 found Au
+
+    """
+  with_tool(() => {
+    expect run_command("compare -", input: input) == CommandResult {
+      stdout: """
+        Bracket 1
+          On 1850-01-01: Au + Egg (until 1900-01-01)
+            1900-01-01 merge Au + Egg (until 1900-01-01) -> Au: at 10:30, see 1850-01-01 found Au
+          On 1900-01-01: Au
+
+        """,
+    }
+  })
+}
+
 test "a request that can't be met exits with 2, and lost output with 3" with scenarios {
   with_tool(() => {
     expect run_command("compare x") == failure(2, `"x": no such file or folder`)
