@@ -109,6 +109,58 @@ test "any space may follow a note's colon, and later colons are text" {
   expect register.entries.map(entry => entry.note) == ["at 10:30", ""]
 }
 
+// The samples' names end with a digit, which runs on into the next date.
+test "no entry is lost in the names of the one before it, when a line break is missing" (
+  seed: u32,
+  count: EventCount,
+) {
+  var rng = random.new(seed)
+  changes = samples.changes(seed, count)
+  for change in changes {
+    (first, _) = change.written().cut(':')
+    next = changes[rng.below(changes.size)].written()
+    seam = samples.one_of(["", " ", "\t", "\u{feff}", " + "], edit rng)
+    gap = samples.one_of([" ", "  ", "\t", "\u{a0}", " \u{200b} "], edit rng)
+    for second in [next[..], next.cut(':').0] {
+      expect mistake_in("# The lake\n{first}{seam}{second.replace(" ", gap)}")
+        == "2: the line seems to hold two entries"
+    }
+  }
+}
+
+test "a name is only refused for a date that has a whole verb just after it" {
+  form = each("found *", "rename * -> Au", "merge Au + Egg -> *: a note")
+  for name in [
+    "1850-01-01 found",
+    "Au (1850-01-01 merge)",
+    "Zürich1850-01-01 divide, in part",
+    "Au 1850-01\u{ad}-01 re\u{202c}name",
+    "1850-01-01 1860-01-01 transfer",
+  ] {
+    expect mistake_in("1900-01-01 {form.replace("*", name)}")
+      == "1: the line seems to hold two entries"
+  }
+
+  for name in [
+    "Au 1850-01-01",
+    "Au 1850-01-01 founded",
+    "Au 1850-01-01 found\u{ad}ry",
+    "Au 1850-01-01 merge2",
+    "Au 1850-01-01 merge\u{301}",
+    "Au 1850-01-01 merge\u{200c}r",
+    "Au 1850-01-01 unfound",
+    "Au 1850-01-01 not found",
+    "Au 1850-02-30 found",
+    "Au 1850 found",
+    "Zürichberg found",
+    "found 1850-01-01",
+  ] {
+    expect mistake_in("1900-01-01 {form.replace("*", name)}") == "accepted"
+  }
+
+  expect mistake_in("1900-01-01 found Au 1850-01-01 + found Egg") == "accepted"
+}
+
 test "names match whatever their case, and however an accent was typed" {
   expect name_key("RU\u{308}TI  am See") == name_key("Rüti am See")
   expect name_key("Ruti") != name_key("Rüti")
