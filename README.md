@@ -58,6 +58,10 @@ It's UTF-8 text, in a file or, with `-`, on standard input.
   happen as they're written.
 - A name can't contain a colon. An entry is refused unless its first colon has a space after it, or ends
   the line.
+- A name can have a date, but not a date and then one of the five verbs, as a whole word. That's refused as two
+  entries on one line, which is what you get by joining files when the first lacks its last line break.
+  **In a note, a comment or the title it's ordinary text,** so an entry that's joined onto one of those is lost
+  without a word. Nor is it noticed if the second file begins with `title:`, which becomes part of a name.
 - Invisible characters, which pasted text often has, are dropped from names. Those are all that Unicode calls
   default ignorable, except U+200C, U+200D and the variation selectors. These can be part of a spelling, so
   they still count, and a name with one differs from the same name without it.
@@ -125,6 +129,7 @@ bracket's and each lineage's members, and of those that a trace reaches. The res
   simulated crashes and disk failures, and with a register that's saved there during the run.
 - **On made-up registers:**
   - No kind of line break hides an entry in the line before it, and a `#` or a colon in a name is refused.
+    So is an entry that has run into the names of the one before it.
   - Adding an invisible character to a name changes no answer. Every character of Unicode is also tried in
     one name, and just those are dropped.
   - Names are listed with their accents ignored.

@@ -30,6 +30,7 @@ pub type Mistake =
   | named_twice(Text)
   | comment_in_name
   | colon_in_name
+  | two_entries
   | control_character
   | odd_line_break
   | second_title
@@ -44,6 +45,7 @@ pub fn Mistake.message(self) -> Text {
     :named_twice(name) => "{name} is named twice"
     :comment_in_name => "a name can't contain #, and a comment needs a line of its own"
     :colon_in_name => "a name can't contain a colon, and a note's colon needs a space after it"
+    :two_entries => "the line seems to hold two entries"
     :control_character => "the line has a control character"
     :odd_line_break => "the line has a line break that isn't LF or CR LF"
     :second_title => "the register already has a title"
@@ -172,6 +174,7 @@ fn parse_entry(line: Int, content: Str) -> Entry {
 
   parties = without_invisibles(names else "")
   if parties.has('#') { fail Mistake.comment_in_name }
+  if has_entry_within(parties) { fail Mistake.two_entries }
 
   (from, to) = match parties.cut_text("->") {
     (left, some(right)) => (parse_names(kind, left), parse_names(kind, right))
@@ -182,6 +185,27 @@ fn parse_entry(line: Int, content: Str) -> Entry {
   if kind is :transfer and name_key(from[0]) == name_key(to[0]) { fail Mistake.named_twice(to[0]) }
   if kind is :renaming and from == to { fail Mistake.named_twice(to[0]) }
   Entry { line, date, kind, from, to, note: (note else "").trim() }
+}
+
+// Whether a date is followed by a verb, as when a line break is missing. The date may then be stuck
+// to the end of a name.
+fn has_entry_within(names: Str) -> Bool {
+  words = unicode.words(names)
+  for at in 1..words.size {
+    if Date.parse(words[at - 1].last_bytes("YYYY-MM-DD".size)) is none { continue }
+    (word, _) = unicode.split_prefix_where(words[at], is_part_of_word)
+    if Kind.all.any(kind => kind.verb == word) { return true }
+  }
+
+  false
+}
+
+// An accent counts whether or not it was typed as a character of its own.
+fn is_part_of_word(c: Char) -> Bool {
+  unicode.is_letter(c)
+    or unicode.is_digit(c)
+    or is_joiner(c)
+    or unicode.category(c) is :nonspacing_mark | :spacing_mark | :enclosing_mark
 }
 
 fn parse_names(kind: Kind, list: Str) -> List<Text> {
