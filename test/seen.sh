@@ -8,14 +8,27 @@ if ! command -v chromium > /dev/null; then
   exit 0
 fi
 
+# Opens out.svg after the page $1, which has to say that all its shapes $2.
+expect_report() {
+  cat "$here/$1" out.svg > page.html
+  timeout 300 chromium --headless --no-sandbox --disable-gpu --disable-background-networking \
+    --user-data-dir=profile --virtual-time-budget=600000 --dump-dom page.html > report 2> log
+  grep -q "^<html[^>]*>all [1-9][0-9]* shapes $2" report || { head -20 report log; exit 1; }
+}
+
 # Draws the register on standard input, with these options.
 expect_seen() {
   "$PROGRAM" draw - "$@" -o out.svg
-  cat "$here/seen.html" out.svg > page.html
-  timeout 300 chromium --headless --no-sandbox --disable-gpu --disable-background-networking \
-    --user-data-dir=profile --virtual-time-budget=600000 --dump-dom page.html > report 2> log
-  grep -q '^<html>all [1-9][0-9]* shapes are seen' report || { head -20 report log; exit 1; }
+  expect_report seen.html "are seen"
 }
+
+# One arrow is marked, and the other isn't.
+expect_seen --trace Egg <<'END'
+1850-01-01 found Au + Egg + Moos
+1900-01-01 transfer Au -> Egg: a field
+1910-01-01 transfer Egg -> Moos: the mill
+END
+expect_report pointed.html "show their entries"
 
 expect_seen <<'END'
 1850-01-01 found Au + Egg + Moos
