@@ -3,23 +3,30 @@
      The page ends up as the list of those where it doesn't. -->
 <meta charset="utf-8">
 <script>
-const shapes = ".transfer line";
+const shapes = ".transfer line, .transfer circle, .transfer path, .name rect, .dot";
 
 const entryOf = element => element.closest(".transfer, .name, .dot")?.querySelector("title");
 
-// The middle of each pixel of a shaft, whether or not a dash is there.
+// The middle of each pixel that's well inside the shape. A shaft has those between its dashes too.
 function* pixelsOf(shape) {
-  const box = shape.getBBox(), reach = parseFloat(getComputedStyle(shape).strokeWidth) / 2;
-  for (let x = box.x + 0.5; x < box.x + box.width; x++) {
-    for (let y = box.y - reach + 0.5; y < box.y + reach; y++) yield new DOMPoint(x, y);
+  const box = shape.getBBox(), isShaft = shape.matches("line");
+  const reach = isShaft ? parseFloat(getComputedStyle(shape).strokeWidth) / 2 : 0;
+  const isInside = (x, y) => [[0, 0], [0, 1], [1, 0], [1, 1]]
+    .every(([right, down]) => shape.isPointInFill(new DOMPoint(x + right, y + down)));
+  for (let x = Math.floor(box.x); x < box.x + box.width; x++) {
+    for (let y = Math.floor(box.y - reach); y < box.y + box.height + reach; y++) {
+      if (isShaft || isInside(x, y)) yield new DOMPoint(x + 0.5, y + 0.5);
+    }
   }
 }
 
+// Another entry may only show where its dot, or its arrow's tail or head, is painted on top.
 function answers(shape, pixel) {
   const { x, y } = pixel.matrixTransform(shape.getScreenCTM());
   if (!document.elementFromPoint(x, y)) scrollBy(Math.floor(x) - 100, Math.floor(y) - 100);
   const inView = pixel.matrixTransform(shape.getScreenCTM());
-  return entryOf(document.elementFromPoint(Math.floor(inView.x), Math.floor(inView.y))) === entryOf(shape);
+  const found = document.elementFromPoint(Math.floor(inView.x), Math.floor(inView.y));
+  return entryOf(found) === entryOf(shape) || found.matches(".dot, .transfer circle, .transfer path");
 }
 
 onload = () => {

@@ -1,5 +1,6 @@
 #!/bin/sh
 # Has a real browser paint pictures, and checks that every line, arrow, bracket and name shows.
+# Pointing at an arrow, a name or a dot has to show its entry.
 set -e
 here=$(dirname "$0")
 
@@ -20,6 +21,7 @@ expect_report() {
 expect_seen() {
   "$PROGRAM" draw - "$@" -o out.svg
   expect_report seen.html "are seen"
+  expect_report pointed.html "show their entries"
 }
 
 # One arrow is marked, and the other isn't.
@@ -28,7 +30,6 @@ expect_seen --trace Egg <<'END'
 1900-01-01 transfer Au -> Egg: a field
 1910-01-01 transfer Egg -> Moos: the mill
 END
-expect_report pointed.html "show their entries"
 
 expect_seen <<'END'
 1850-01-01 found Au + Egg + Moos
@@ -57,6 +58,17 @@ cat > reform <<'END'
 1900-01-01 rename Berg -> Oberberg
 END
 expect_seen --to 1950-01-01 < reform
+
+# The earlier transfers keep Egg in the middle, so a marked arrow passes its dot.
+expect_seen --trace Au <<'END'
+1850-01-01 found Au + Egg + Moos
+1860-01-01 transfer Au -> Egg
+1861-01-01 transfer Au -> Egg
+1862-01-01 transfer Egg -> Moos
+1863-01-01 transfer Egg -> Moos
+1900-01-01 transfer Au -> Moos
+1900-01-01 rename Egg -> Eck
+END
 
 # Several lines cross a long way, just below the brackets.
 expect_seen --to 1950-01-01 < "$here/crossing.txt"
