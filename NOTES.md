@@ -50,6 +50,7 @@
 - A bracket has the same number in the text and the picture, with or without `--only`.
 - The same register and options always give the same picture.
 - A transfer's parties needn't be neighbors in the picture. Its arrow passes over any lines between.
+- Pointing within 4 pixels of an arrow's shaft shows its entry. Where it passes a dot, the dot shows its own.
 - A day's mergers, divisions, renamings and transfers share one row, in all the lineages that lie side by
   side. Its `found` lines have a row above that, and a compared date has a bold row below it.
 - A change is level with its date, unless it has to go on a lower tier of the row:

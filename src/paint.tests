@@ -98,6 +98,9 @@ fn Canvas.paint(edit self, element: Element, parent_role: Str, take style: Style
 
   style.expect_in_bounds(parent_role, element.role())
   match (parent_role, element.role()[..]) {
+    ("g.transfer", "rect") => {
+      expect style.number("fill-opacity") == 0.0 and style.color("stroke") is none
+    }
     (_, "rect" | "rect.paper") => if style.color("fill") is some(fill) {
       @add_ground(extent(element), fill, style.number("fill-opacity"))
     }

@@ -20,6 +20,7 @@ svg { font: 12px Helvetica, Arial, "Liberation Sans", sans-serif; fill: #2b2a28 
 .edge { fill: none; stroke: #fdfbf6; stroke-width: 9 }
 .dot { fill: #fff; stroke: currentColor; stroke-width: 2 }
 .transfer { fill: #d9730d }
+.transfer rect { fill-opacity: 0 }
 .transfer line { stroke: #d9730d; stroke-width: 2; stroke-dasharray: 5 3 }
 .name rect { fill: #fff; stroke: currentColor; stroke-width: 1.2 }
 .name text { text-anchor: middle }

@@ -217,14 +217,15 @@ fn overpass(shape: Curve) -> Html {
 }
 
 // Two arrows may leave a line back to back. Each tail then moves to its own side, so both can be
-// seen.
+// seen. The pointer misses the gaps between dashes, so a clear strip lies along the shaft.
 fn arrow(shape: Arrow, is_back_to_back: Bool) -> Html {
   (from, to) = (shape.from, shape.to)
   way = (to.x - from.x).sign()
   tail = if is_back_to_back { from.x + 4 * way } else { from.x }
+  neck = to.x - 11 * way
   kind = if shape.is_followed { "transfer followed" } else { "transfer" }
   """
-    <g class="{kind}"><title>{shape.remark}</title><line x1="{from.x}" x2="{to.x - 11 * way}" y1="{from.y}" y2="{to.y}"/><circle cx="{tail}" cy="{from.y}" r="4"/><path d="M{to.x - 2 * way} {to.y}l{-11 * way} -5v10z"/></g>
+    <g class="{kind}"><title>{shape.remark}</title><rect x="{min(from.x, neck)}" y="{from.y - 4}" width="{(neck - from.x).abs()}" height="8"/><line x1="{from.x}" x2="{neck}" y1="{from.y}" y2="{to.y}"/><circle cx="{tail}" cy="{from.y}" r="4"/><path d="M{to.x - 2 * way} {to.y}l{-11 * way} -5v10z"/></g>
 
     """
 }

@@ -179,11 +179,16 @@ fn read_name(group: Element) -> Mark {
 }
 
 fn read_arrow(group: Element) -> Arrow {
-  [title, shaft, tail, head] = group.children else panic("an arrow has four parts")
+  [title, strip, shaft, tail, head] = group.children else panic("an arrow has five parts")
   (from, neck) = (shaft.point("x1", "y1"), shaft.point("x2", "y2"))
   [tip, upper, lower] = head.path() else panic("an arrow's head is a triangle")
   expect neck.y == from.y and tip.y == from.y
   expect area_around([tip, upper, lower]).touches(area_around([neck]))
+
+  // What's there to be pointed at is as long as the shaft, and as wide as the tail.
+  reach = tail.number("r")
+  expect strip.rectangle()
+    == area_around([Point { ..from, y: from.y - reach }, Point { ..neck, y: neck.y + reach }])
 
   // The head points away from the tail.
   expect upper.x == lower.x and (upper.x - from.x).abs() < (tip.x - from.x).abs()

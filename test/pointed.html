@@ -23,7 +23,7 @@ function* pixelsOf(shape) {
 // Another entry may only show where its dot, or its arrow's tail or head, is painted on top.
 function answers(shape, pixel) {
   const { x, y } = pixel.matrixTransform(shape.getScreenCTM());
-  if (!document.elementFromPoint(x, y)) scrollBy(Math.floor(x) - 100, Math.floor(y) - 100);
+  if (x < 0 || y < 0 || x > 300 || y > 300) scrollBy(Math.floor(x) - 100, Math.floor(y) - 100);
   const inView = pixel.matrixTransform(shape.getScreenCTM());
   const found = document.elementFromPoint(Math.floor(inView.x), Math.floor(inView.y));
   return entryOf(found) === entryOf(shape) || found.matches(".dot, .transfer circle, .transfer path");

@@ -3,7 +3,7 @@
      a clear difference to enough pixels. The page ends up as the list of those that don't. -->
 <meta charset="utf-8">
 <script>
-const shapes = ".line, .dot, .transfer > :not(title), .bracket path, .day path, text";
+const shapes = ".line, .dot, .transfer > :not(title, rect), .bracket path, .day path, text";
 const leastContrast = 2;
 
 const light = value => value <= 10 ? value / 3295 : ((value / 255 + 0.055) / 1.055) ** 2.4;
