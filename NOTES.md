@@ -1,9 +1,7 @@
 # Notes
 
 ## Open questions about the spec
-- Is a taller row right for a day whose changes can't all be level with its date? Rule 14 asks for one
-  level, but a municipality that's made and ended on one day would then have no line (rule 2), and one name
-  or arrow could hide another (rule 10). Rules 2 and 10 win: just those changes go lower in the same row.
+None.
 
 ## Rules that must always hold
 1. No event involves a municipality before its founding or after its end. Such an event is refused.
