@@ -40,3 +40,16 @@ for valley in 10 3200; do
   "$PROGRAM" draw register --trace Town0 --back -o picture.svg
   [ "$(grep -c 'class="transfer followed"' picture.svg)" = "$(grep -c ' transfer ' traced)" ]
 done
+
+# The densest tangle: each village's halves go to the same two mergers, so that thousands of lines cross.
+awk 'BEGIN {
+  for (i = 0; i < 3200; i++) {
+    print "1850-01-01 found Village" i
+    print "1900-01-01 divide Village" i " -> Upper" i " + Lower" i
+    uppers = uppers plus "Upper" i; lowers = lowers plus "Lower" i; plus = " + "
+  }
+  print "2000-01-01 merge " uppers " -> Upland"
+  print "2000-01-01 merge " lowers " -> Lowland"
+}' > register
+"$PROGRAM" draw register --to 1950-01-01 -o picture.svg
+[ "$(grep -c "class='edge'" picture.svg)" -ge 3199 ]
