@@ -32,7 +32,8 @@ None.
 - A name can't contain `+`, `:`, `->` or `#`. In a note or the title, `#` is ordinary text.
 - A tab or a no-break space will do for the space after a note's colon, but an invisible character won't.
 - A name only passes for two entries if its date is a real one, and its verb is in small letters, with no
-  letter, digit, accent or joiner just after it. So `Au (1850-01-01 merge)` is refused, and `Au 1850-01-01 merged` isn't.
+  letter, digit, accent or joiner just after it. So `Au (1850-01-01 merge)` is refused, and
+  `Au 1850-01-01 merged` isn't.
 - A merger or a division whose result has a party's name carries that party on. It doesn't found a
   second municipality of that name.
 - Two municipalities can't have the same name at once. A name that's free again can be reused.

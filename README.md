@@ -154,6 +154,7 @@ bracket's and each lineage's members, and of those that a trace reaches. The res
   each line, arrow, bracket and name is painted, with a contrast of at least 2 to 1 to what's behind it.
   Also, on made-up tangles too, that lines only come near each other with a pale edge between them, that
   no gap is over 16 pixels, and that two thirds of each stretch of a line are left (src/gaps.tests).
+  That leaves out the branches of a merger or a division.
 - **In Chromium** (test/seen.sh, which is skipped without it), on eight pictures: that each of those
   shows in the pixels, as does every letter, and two thirds of each crossing line's way across. Also that
   pointing at any pixel of a name, a dot or an arrow shows its entry, even between an arrow's dashes.

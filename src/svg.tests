@@ -192,6 +192,24 @@ test "twelve villages' halves can be followed to the two mergers that they go in
   _ = checked_page(changes, Period { earlier: new_year(1850), later: new_year(each(1950, 2000)) })
 }
 
+test "lines with either mark cross each other and plain ones, and can still be followed" {
+  changes = changes_of([
+    (1850, "found", "", "A B C D"),
+    (1860, "transfer", "A", "B"),
+    (1900, "divide", "A", "A1 A2 A3"),
+    (1900, "divide", "B", "B1 B2 B3"),
+    (1900, "divide", "C", "C1 C2 C3"),
+    (1900, "divide", "D", "D1 D2 D3"),
+    (2000, "merge", "A1 B1 C1 D1", "X"),
+    (2000, "merge", "A2 B2 C2 D2", "Y"),
+    (2000, "merge", "A3 B3 C3 D3", "Z"),
+  ])
+  period = Period { earlier: new_year(1850), later: new_year(2000) }
+  page = checked_page(changes, period, Query { name: "A", direction: :forward })
+  crossings = page.bands[0].drawings[0].strokes.filter(stroke => stroke.kind is :crossing)
+  expect viewer.Ink.all.all(ink => crossings.any(stroke => stroke.ink == ink))
+}
+
 test "a wide merger and a wide division beside it don't run together" {
   reform = [(1860, "merge", "A B C D E F G H", "X"), (1860, "divide", "M", "N O P Q R S T U")]
   first = each(0, 1)
