@@ -49,7 +49,7 @@ fn expect_on_own_row(band: Band, at: viewer.Point, remark: Str, is_compared: Boo
   }
 }
 
-// Rule 14. A date is written once for its foundings and once for its changes, in that order, and
+// Rule 12. A date is written once for its foundings and once for its changes, in that order, and
 // for nothing else unless it's compared.
 fn expect_dates_once(band: Band) {
   var seen = List<(Int, Text)>()

@@ -234,7 +234,7 @@ fn Tracing.expect_junctions(self, step: Step) -> Int {
   expect drawn.size == expected.size
     and Set.of(drawn.map(stroke => Stroke { ..stroke, ink: :plain })) == Set.of(expected)
 
-  // Rule 6. No other line lies between the partners.
+  // Rule 5. No other line lies between the partners.
   between = area_around(step.from.map(partner => @threads[partner].point_at(top)))
   expect @places_touching(between) == step.from.sorted()
   drawn.size
@@ -265,7 +265,7 @@ fn Tracing.expect_tiers(self) {
   }
 }
 
-// Rule 10. Whether the transfer's arrow, at this height, would run behind a name or along another
+// Rule 2. Whether the transfer's arrow, at this height, would run behind a name or along another
 // arrow. So it would if a party's line weren't there.
 fn Tracing.is_hidden_at(self, step: Step, y: Int) -> Bool {
   ends = (step.from + step.to).filter_map(id => @threads[id].x_at(y)).sorted()
@@ -284,7 +284,7 @@ fn Tracing.places_touching(self, area: Area) -> List<Size> {
     .sorted()
 }
 
-// Rules 4 and 7. The bracket runs from one compared row to the other around just its own members,
+// Rules 4 and 6. The bracket runs from one compared row to the other around just its own members,
 // and nothing crosses its sides.
 fn Tracing.expect_enclosed(self, bracket: Bracket, members: [Size]) {
   area = bracket.area
@@ -299,7 +299,7 @@ fn Tracing.expect_enclosed(self, bracket: Bracket, members: [Size]) {
   }
 }
 
-// Rule 13. With no walks, nothing may be marked.
+// Rule 11. With no walks, nothing may be marked.
 fn Tracing.expect_inks(self, walks: [Walk]) {
   own_walks = walks.filter(walk => @threads.has(walk.trail.village))
   if own_walks.is_empty() {
