@@ -8,25 +8,9 @@ import sim
 import ./model { Canton }
 import ./paint
 import ./samples { EventCount }
+import ./scenes/registers { example, long_crossing, moor, reform, reunion, tangle, valley }
+import ./scenes/tool { failure, on_no_day, saved_band, with_tool }
 import ./viewer { Page }
-
-const valley = """
-  1850-01-01 found Wil + Äsch + Egg
-  1900-01-01 merge Wil + Äsch -> Au: by decree
-  1920-01-01 rename Au -> Aue
-  """
-
-const example: [u8] = embed "../examples/talberg.txt"
-const tangle: [u8] = embed "../test/tangle.txt"
-const long_crossing: [u8] = embed "../test/crossing.txt"
-
-fn with_tool(scene: fn()) {
-  scenarios.run(main, autostart: false, files: [("valley", valley), ("old", "an old file")], scene)
-}
-
-fn failure(exit_code: u8, message: Str) -> CommandResult {
-  CommandResult { exit_code, stderr: "lineage: {message}\n" }
-}
 
 test "compares the register's first and last dates unless it's given others" with scenarios {
   with_tool(() => {
@@ -708,23 +692,6 @@ test "names are listed as if they had no accents, and a change as it was written
   })
 }
 
-const moor = """
-  1850-01-01 found Au + Egg + Moos + Ried + Wil
-  1880-01-01 transfer Au -> Wil: the mill
-  1893-01-01 merge Au + Egg -> Au
-  1911-04-01 transfer Au -> Moos: a field
-  1920-01-01 transfer Ried -> Au
-  1934-01-01 merge Moos + Ried -> Riedmoos
-  1952-07-01 rename Au -> Au am See
-  """
-
-const reunion = """
-  1947-01-01 divide Lindaesch -> Aesch + Lindach
-  1850-01-01 found Aesch + Lindach
-  1885-01-01 merge Aesch + Lindach -> Lindaesch
-  1960-01-01 rename Lindach -> Lindau
-  """
-
 test "a trace follows the land from the moment that it arrives" with scenarios {
   with_tool(() => {
     expect run_command("trace - Egg", input: moor) == CommandResult {
@@ -853,11 +820,6 @@ test "a village that was founded late came from no municipality" with scenarios 
         """,
     }
   })
-}
-
-fn on_no_day(name: Str, earlier: Str, later: Str, given: Str) -> CommandResult {
-  days = "on any day from {earlier} to {later}"
-  failure(2, "no municipality is called {name} {days}, and the name was first given on {given}")
 }
 
 test "a name that's on no day between the dates is refused" with scenarios {
@@ -1128,25 +1090,6 @@ fn rows_seen(band: viewer.Band) -> List<Text> {
     "{row.date} {seen.sorted().join(" ")}"
   })
 }
-
-fn saved_band(register_text: Str, options: Str = "") -> viewer.Band {
-  write_file("reg", register_text)
-  expect run_command("draw reg {options} -o out.svg") == CommandResult {}
-  source = read_file("out.svg") else panic("it was saved")
-  paint.expect_visible(source)
-  page = viewer.view(source)
-  expect page.bands.size == 1
-  page.bands[0]
-}
-
-const reform = """
-  1850-01-01 found Au + Egg + Moos + Ried + Wil + Zell
-  1900-01-01 transfer Egg -> Moos
-  1920-01-01 transfer Ried -> Wil
-  2011-01-01 merge Au + Egg -> Nord
-  2011-01-01 merge Moos + Ried -> Moos
-  2011-01-01 merge Wil + Zell -> Süd
-  """
 
 test "three mergers of one day share a row, whatever the options" with scenarios {
   with_tool(() => {
