@@ -8,8 +8,10 @@ import sim
 import ./model { Canton }
 import ./paint
 import ./samples { EventCount }
+import ./scenes/expected { failure, make_question, modeled_refusal, on_no_day }
+import ./scenes/readings { brackets_seen, layout_seen, marked_stretches, merger_reached, rows_seen }
 import ./scenes/registers { example, long_crossing, moor, reform, reunion, tangle, valley }
-import ./scenes/tool { failure, on_no_day, saved_band, with_tool }
+import ./scenes/tool { ask, saved_band, with_tool }
 import ./viewer { Page }
 
 test "compares the register's first and last dates unless it's given others" with scenarios {
@@ -386,84 +388,13 @@ test "whichever call on the output fails, it's saved or the exit code is 3" with
   })
 }
 
-// A made-up register and a request about it. `shown` has the places that the answer should cover.
-data Question {
-  input: Text,
-  options: Text,
-  canton: Canton,
-  earlier: Date,
-  later: Date,
-  only: List<Text>,
-  shown: List<Size>,
-}
-
-// Gives `--only` this many times.
-fn make_question(seed: u32, count: Int, only_count: Size) -> Question {
-  var rng = random.new(seed)
-  changes = samples.untidy(seed, samples.changes(seed, count))
-  canton = model.replay(changes)
-  (earlier, later) = samples.two_dates(changes, edit rng)
-  all_names = canton.places.flat_map(place => place.names.map(((_, name)) => name))
-  names = List.filled_by(only_count, _ => all_names[rng.below(all_names.size)])
-  only = names.map(name => name.lower_ascii())
-
-  var shown = List<Size>()
-  for ids in canton.lineages() {
-    had = ids.flat_map(id => canton.places[id].names)
-    if names.is_empty() or had.any(((_, name)) => names.has(name)) { shown.extend(ids) }
-  }
-
-  options = "--from {earlier} --to {later}{only.map(name => " --only '{name}'").join("")}"
-  Question { input: samples.text(changes), options, canton, earlier, later, only, shown }
-}
-
-fn Question.ask(self, command: Str) -> Text {
-  ended = run_command("{command} - {@options}", input: @input)
-  expect ended.exit_code == 0 and ended.stderr == ""
-  ended.stdout
-}
-
-// How compare refuses these names, if it does.
-fn modeled_refusal(canton: Canton, only: [Text], later: Date) -> CommandResult? {
-  name = try only.first_where(name => later < canton.beginning_of(name))
-  date = canton.beginning_of(name)
-  failure(2, "no lineage with the name {name} begins until {date}, which is after --to")
-}
-
-fn side_line(date: Date, names: [Text]) -> Text {
-  if names.is_empty() { "  On {date}: no municipality" } else { "  On {date}: {names.join(" + ")}" }
-}
-
-fn Question.modeled_report(self) -> Text {
-  var lines = List<Text>()
-  for index, ids in @canton.brackets(@earlier, @later) {
-    if not ids.any(id => @shown.has(id)) { continue }
-
-    lines.push("Bracket {index + 1}")
-    lines.push(side_line(@earlier, @canton.names_on(ids, @earlier)))
-    for step in @canton.steps_between(@earlier, @later) {
-      if step.from.any(id => ids.has(id)) { lines.push("    {step.change.written()}") }
-    }
-
-    lines.push(side_line(@later, @canton.names_on(ids, @later)))
-    for place in @canton.newcomers(ids, @earlier, @later) {
-      founding = "{place.names[0].1} was founded on {place.origin.date}"
-      lines.push("  Not the same land: {founding}, on land that was in no municipality")
-    }
-
-    lines.push("")
-  }
-
-  lines.join("\n")
-}
-
 test "compare prints just what the model does" (seed: u32, count: EventCount) with scenarios {
   with_tool(() => {
     for only_count in 0..3 {
       question = make_question(seed, count, only_count)
-      expected = modeled_refusal(question.canton, question.only, question.later)
+      answer = modeled_refusal(question.canton, question.only, question.later)
         else CommandResult { stdout: question.modeled_report() }
-      expect run_command("compare - {question.options}", input: question.input) == expected
+      expect run_command("compare - {question.options}", input: question.input) == answer
     }
   })
 }
@@ -491,27 +422,6 @@ test "every name gets a bracket, or is refused with the date when it could" (
   })
 }
 
-// Writes each bracket of a picture as compare does, from the names that it encloses in the two
-// rows.
-fn brackets_seen(page: Page) -> Text {
-  var seen = List<(Int, Text)>()
-  for band in page.bands {
-    marks = band.drawings.flat_map(drawing => drawing.marks)
-    for bracket in band.drawings.flat_map(drawing => drawing.brackets) {
-      seen.push((bracket.number, "Bracket {bracket.number}"))
-      for row in band.rows.filter(row => row.is_compared) {
-        names = marks
-          .filter(mark => mark.area.touches(row.span) and mark.area.touches(bracket.area))
-          .filter_map(mark => mark.name)
-          .sorted_by(name => name.lower_ascii())
-        seen.push((bracket.number, side_line(row.date, names)))
-      }
-    }
-  }
-
-  seen.sorted_by(((number, _)) => number).map(((_, line)) => line).join("\n")
-}
-
 test "each bracket in the picture has the number and the names that compare gives it" (
   seed: u32,
   count: EventCount,
@@ -523,8 +433,8 @@ test "each bracket in the picture has the number and the names that compare give
 
       // A picture is drawn even where compare refuses.
       is_refused = modeled_refusal(question.canton, question.only, question.later) is not none
-      listing = if is_refused { question.modeled_report() } else { question.ask("compare") }
-      expect brackets_seen(viewer.view(question.ask("draw")))
+      listing = if is_refused { question.modeled_report() } else { ask(question, "compare") }
+      expect brackets_seen(viewer.view(ask(question, "draw")))
         == listing.lines()
           .filter(line => line.starts_with("Bracket") or line.starts_with("  On"))
           .join("\n")
@@ -535,7 +445,7 @@ test "each bracket in the picture has the number and the names that compare give
 test "the same request gives the same picture" (seed: u32, count: EventCount) with scenarios {
   set_time_limit(120s)
   question = make_question(seed, count, 0)
-  with_tool(() => { expect question.ask("draw") == question.ask("draw") })
+  with_tool(() => { expect ask(question, "draw") == ask(question, "draw") })
 }
 
 // The samples' names are ASCII, so they only try its capitals.
@@ -886,55 +796,6 @@ test "trace reads, saves and refuses as compare does, but takes no --only" with 
   })
 }
 
-fn modeled_paragraph(canton: Canton, trail: model.Trail) -> Text {
-  (land, followed) = canton.walk(trail)
-  (own_day, far_day) = if trail.is_back {
-    (trail.second, trail.first)
-  } else {
-    (trail.first, trail.second)
-  }
-
-  name = canton.names_on([trail.village], own_day)[0]
-  own: List<Text> = [side_line(own_day, [name])]
-
-  var far: List<Text> = [
-    side_line(far_day, canton.names_on(land.keys().filter(id => land[id]), far_day)),
-  ]
-  rest = canton.names_on(land.keys().filter(id => not land[id]), far_day)
-  if not rest.is_empty() { far.push("  Through transfers: {rest.join(" + ")}") }
-
-  changes = followed.map(((step, _)) => "    {step.change.written()}")
-  if not trail.is_back {
-    return "What became of {name}\n{(own + changes + far).join("\n")}\n"
-  }
-
-  closing = canton.newcomers(land.keys().sorted(), trail.first, trail.second).map(place => {
-    founding = "{place.names[0].1} was founded on {place.origin.date}"
-    "  New land: {founding}, on land that was in no municipality"
-  })
-
-  "Where {name} came from\n{(far + changes.reversed() + own + closing).join("\n")}\n"
-}
-
-fn Question.modeled_trace(self, name: Str, is_back: Bool) -> CommandResult {
-  trails = @canton.trails(name, @earlier, @later, is_back)
-  if trails.is_empty() {
-    given = @canton.first_given(name) else panic("the name is from the register")
-    return on_no_day(name, "{@earlier}", "{@later}", "{given}")
-  }
-
-  CommandResult { stdout: trails.map(trail => modeled_paragraph(@canton, trail)).join("\n") }
-}
-
-// Names of the parties to changes, since nothing happens to most of the others.
-fn Question.busy_names(self, count: Size, edit rng: random.Rng) -> List<Text> {
-  List.filled_by(count, _ => {
-    change = @canton.steps[rng.below(@canton.steps.size)].change
-    parties = change.from + change.to
-    parties[rng.below(parties.size)].lower_ascii()
-  })
-}
-
 test "trace prints just what the model does" (seed: u32, count: EventCount) with scenarios {
   set_time_limit(120s)
   var rng = random.new(seed)
@@ -958,23 +819,6 @@ test "no invisible character in a traced name changes an answer" with scenarios 
         == run_command("{command} '{name.replace("*", "")}'")
     }
   })
-}
-
-fn year_near(band: viewer.Band, y: Int) -> Int {
-  band.rows.min_by(row => (row.span.top - y).abs())?.date.year else panic("it has rows")
-}
-
-// Each marked straight stroke, as the first name in its column, its years and its ink.
-fn marked_stretches(band: viewer.Band) -> List<Text> {
-  drawing = band.drawings[0]
-  drawing.strokes
-    .filter(stroke => stroke.kind is :straight and stroke.ink is not :plain)
-    .map(stroke => {
-      name =
-        drawing.marks.filter(mark => mark.at.x == stroke.from.x).filter_map(mark => mark.name)[0]
-      "{name} {year_near(band, stroke.from.y)}-{year_near(band, stroke.to.y + 30)} {stroke.ink.name}"
-    })
-    .sorted()
 }
 
 test "draw --trace marks the lines, the branches and the arrow that are followed" with scenarios {
@@ -1031,19 +875,6 @@ test "--trace counts as one more --only, and --back needs it" with scenarios {
   })
 }
 
-// All that a picture shows apart from its marks, with heights measured from its first rule.
-fn layout_seen(page: Page) -> List<Text> {
-  var seen = List<Text>()
-  for drawing in page.bands.flat_map(band => band.drawings) {
-    seen.extend(
-      drawing.marks.map(mark => "{mark.remark} {mark.at.x} {mark.at.y - page.bands[0].top}")
-    )
-    seen.extend(drawing.arrows.map(arrow => "{arrow.remark} {arrow.from.x} {arrow.tip.x}"))
-  }
-
-  seen + [brackets_seen(page)]
-}
-
 test "draw --trace lays out what --only does, and follows and refuses what trace does" (
   seed: u32,
   count: EventCount,
@@ -1063,31 +894,12 @@ test "draw --trace lays out what --only does, and follows and refuses what trace
     }
 
     page = viewer.view(ended.stdout)
-    expect layout_seen(page) == layout_seen(viewer.view(question.ask("draw --only '{name}'")))
+    expect layout_seen(page) == layout_seen(viewer.view(ask(question, "draw --only '{name}'")))
 
     arrows = page.bands.flat_map(band => band.drawings.flat_map(drawing => drawing.arrows))
     for arrow in arrows {
       expect arrow.is_followed == listing.stdout.contains("    {arrow.remark}\n")
     }
-  })
-}
-
-// Each row as its date, which has a * if it's bold, and what's level with that.
-fn rows_seen(band: viewer.Band) -> List<Text> {
-  band.rows.filter(row => row.tier == 0).map(row => {
-    if row.is_compared { return "{row.date}*" }
-    var seen = List<Text>()
-    for drawing in band.drawings {
-      for mark in drawing.marks {
-        if mark.at.y == row.span.top { seen.push(mark.name else "dot") }
-      }
-
-      for arrow in drawing.arrows {
-        if arrow.from.y == row.span.top { seen.push("arrow") }
-      }
-    }
-
-    "{row.date} {seen.sorted().join(" ")}"
   })
 }
 
@@ -1156,19 +968,6 @@ test "divisions of one day are level even if their lines then cross" with scenar
     expect rows_seen(band).filter(row => row.starts_with("1910"))
       == ["1910-01-01 Oberberg Oberried Obertal Unterberg Unterried Untertal"]
   })
-}
-
-// Follows the line down from its name in the later date's row, to the entry of its merger.
-fn merger_reached(drawing: viewer.Drawing, name: Str) -> Text {
-  var at = drawing.marks.last_where(mark => mark.is_compared and mark.name == name)?.at
-    else panic("it's in that row")
-  while drawing.strokes.first_where(one => one.from.x == at.x and one.from.y <= at.y < one.to.y)
-      is some(stroke) {
-    at = stroke.to
-  }
-
-  drawing.marks.filter(mark => mark.at.x == at.x).max_by(mark => mark.at.y)?.remark
-    else panic("the line has a mark")
 }
 
 test "lines that cross a long way can be followed to their mergers" with scenarios {

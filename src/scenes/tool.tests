@@ -4,6 +4,7 @@ import server/scenarios { CommandResult, read_file, run_command, write_file }
 import ../main
 import ../paint
 import ../viewer
+import ./expected { Question }
 import ./registers { valley }
 
 pub fn with_tool(scene: fn()) {
@@ -15,15 +16,6 @@ pub fn with_tool(scene: fn()) {
   )
 }
 
-pub fn failure(exit_code: u8, message: Str) -> CommandResult {
-  CommandResult { exit_code, stderr: "lineage: {message}\n" }
-}
-
-pub fn on_no_day(name: Str, earlier: Str, later: Str, given: Str) -> CommandResult {
-  days = "on any day from {earlier} to {later}"
-  failure(2, "no municipality is called {name} {days}, and the name was first given on {given}")
-}
-
 pub fn saved_band(register_text: Str, options: Str = "") -> viewer.Band {
   write_file("reg", register_text)
   expect run_command("draw reg {options} -o out.svg") == CommandResult {}
@@ -32,4 +24,11 @@ pub fn saved_band(register_text: Str, options: Str = "") -> viewer.Band {
   page = viewer.view(source)
   expect page.bands.size == 1
   page.bands[0]
+}
+
+// Returns what the command prints, and expects it to succeed.
+pub fn ask(question: Question, command: Str) -> Text {
+  ended = run_command("{command} - {question.options}", input: question.input)
+  expect ended.exit_code == 0 and ended.stderr == ""
+  ended.stdout
 }
