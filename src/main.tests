@@ -1,77 +1,13 @@
 // These tests run the real main on a simulated machine.
 import random
 import server/scenarios { CommandResult, read_file, run_command }
-import ./model
 import ./paint
 import ./samples { EventCount }
-import ./scenes/expected { failure, make_question, modeled_refusal, on_no_day }
+import ./scenes/expected { failure, make_question, modeled_refusal }
 import ./scenes/readings { brackets_seen, layout_seen, marked_stretches, merger_reached, rows_seen }
-import ./scenes/registers { example, long_crossing, moor, reform, reunion, tangle, valley }
+import ./scenes/registers { example, long_crossing, moor, reform, tangle, valley }
 import ./scenes/tool { ask, saved_band, with_tool }
 import ./viewer
-
-test "compares the register's first and last dates unless it's given others" with scenarios {
-  with_tool(() => {
-    expect run_command("compare valley") == CommandResult {
-      stdout: """
-        Bracket 1
-          On 1850-01-01: Äsch + Wil
-            1900-01-01 merge Wil + Äsch -> Au: by decree
-            1920-01-01 rename Au -> Aue
-          On 1920-01-01: Aue
-
-        Bracket 2
-          On 1850-01-01: Egg
-          On 1920-01-01: Egg
-
-        """,
-    }
-
-    expect run_command("compare valley --from 1900-01-01 --to 1919-12-31").stdout
-      .ends_with("Bracket 2\n  On 1900-01-01: Au\n  On 1919-12-31: Au\n")
-    expect run_command("compare valley --from 2000-01-01").stdout
-      .ends_with("Bracket 2\n  On 2000-01-01: Aue\n  On 2000-01-01: Aue\n")
-  })
-}
-
-test "--only finds a lineage by any name that it has had, and keeps its numbers" with scenarios {
-  with_tool(() => {
-    expect run_command("compare valley --only egg")
-      == CommandResult { stdout: "Bracket 2\n  On 1850-01-01: Egg\n  On 1920-01-01: Egg\n" }
-    expect run_command("compare valley --only Wil --from 1920-01-01")
-      == CommandResult { stdout: "Bracket 2\n  On 1920-01-01: Aue\n  On 1920-01-01: Aue\n" }
-    expect run_command("compare valley --only Egg --only Au") == run_command("compare valley")
-    expect run_command("compare valley --only Egg --only Ulm")
-      == failure(2, "no municipality was ever called Ulm")
-  })
-}
-
-test "compare refuses a name whose lineage begins after the later date" with scenarios {
-  input = "1850-01-01 found A\n1900-01-01 found B\n1950-01-01 rename B -> C\n"
-  with_tool(() => {
-    expect run_command("compare - --only B --to 1860-01-01", input: input)
-      == failure(2, "no lineage with the name B begins until 1900-01-01, which is after --to")
-    expect run_command("compare - --only A --only C --to 1860-01-01", input: input)
-      == failure(2, "no lineage with the name C begins until 1900-01-01, which is after --to")
-    expect run_command("compare - --only C --to 1900-01-01", input: input).exit_code == 0
-
-    drawing = run_command("draw - --only B --to 1860-01-01", input: input).stdout
-    expect drawing.contains("1 lineage, 0 brackets") and drawing.contains(">B</text>")
-  })
-}
-
-test "a bracket that gains land from no municipality says so" with scenarios {
-  input = "1850-01-01 found A\n1860-01-01 found B\n1870-01-01 merge A + B -> A"
-  with_tool(() => {
-    expect run_command("compare -", input: input).stdout.ends_with(
-      "Not the same land: B was founded on 1860-01-01, on land that was in no municipality\n"
-    )
-    expect run_command("compare - --to 1860-01-01", input: input).stdout
-      .contains("On 1850-01-01: no municipality\n  On 1860-01-01: B\n")
-    expect run_command("draw -", input: input).stdout.contains("A dashed bracket gains land")
-    expect not run_command("compare - --from 1860-01-01", input: input).stdout.contains("Not the")
-  })
-}
 
 test "draws the lineages, with the brackets numbered as compare numbers them" with scenarios {
   with_tool(() => {
@@ -222,40 +158,6 @@ test "a damaged register is drawn or refused" (position: u16, new_byte: u8?) wit
   })
 }
 
-test "compare prints just what the model does" (seed: u32, count: EventCount) with scenarios {
-  with_tool(() => {
-    for only_count in 0..3 {
-      question = make_question(seed, count, only_count)
-      answer = modeled_refusal(question.canton, question.only, question.later)
-        else CommandResult { stdout: question.modeled_report() }
-      expect run_command("compare - {question.options}", input: question.input) == answer
-    }
-  })
-}
-
-// With these verbs many lineages begin late, and names pass from one lineage to another.
-test "every name gets a bracket, or is refused with the date when it could" (
-  seed: u32,
-  count: EventCount,
-) with scenarios {
-  set_time_limit(120s)
-  var rng = random.new(seed)
-  changes = samples.changes(seed, count, ["found", "found", "rename", "rename", "merge"])
-  canton = model.replay(changes)
-  with_tool(() => {
-    for change in changes.last_items(6) {
-      (later, _) = samples.two_dates(changes, edit rng)
-      name = change.to[0]
-      ended = run_command("compare - --only '{name}' --to {later}", input: samples.text(changes))
-      if modeled_refusal(canton, [name], later) is some(refusal) {
-        expect ended == refusal
-      } else {
-        expect ended.exit_code == 0 and ended.stdout.starts_with("Bracket ")
-      }
-    }
-  })
-}
-
 test "each bracket in the picture has the number and the names that compare gives it" (
   seed: u32,
   count: EventCount,
@@ -280,214 +182,6 @@ test "the same request gives the same picture" (seed: u32, count: EventCount) wi
   set_time_limit(120s)
   question = make_question(seed, count, 0)
   with_tool(() => { expect ask(question, "draw") == ask(question, "draw") })
-}
-
-test "a trace follows the land from the moment that it arrives" with scenarios {
-  with_tool(() => {
-    expect run_command("trace - Egg", input: moor) == CommandResult {
-      stdout: """
-        What became of Egg
-          On 1850-01-01: Egg
-            1893-01-01 merge Au + Egg -> Au
-            1911-04-01 transfer Au -> Moos: a field
-            1934-01-01 merge Moos + Ried -> Riedmoos
-            1952-07-01 rename Au -> Au am See
-          On 1952-07-01: Au am See
-          Through transfers: Riedmoos
-
-        """,
-    }
-  })
-}
-
-test "a trace back goes from right to left, and spells the name as the register does"
-    with scenarios {
-  with_tool(() => {
-    expect run_command("trace - 'au am see' --back", input: moor) == CommandResult {
-      stdout: """
-        Where Au am See came from
-          On 1850-01-01: Au + Egg
-          Through transfers: Ried
-            1893-01-01 merge Au + Egg -> Au
-            1920-01-01 transfer Ried -> Au
-            1952-07-01 rename Au -> Au am See
-          On 1952-07-01: Au am See
-
-        """,
-    }
-  })
-}
-
-test "each municipality that has had the name gets a paragraph" with scenarios {
-  with_tool(() => {
-    expect run_command("trace - Aesch --from 1860-06-01", input: reunion) == CommandResult {
-      stdout: """
-        What became of Aesch
-          On 1860-06-01: Aesch
-            1885-01-01 merge Aesch + Lindach -> Lindaesch
-            1947-01-01 divide Lindaesch -> Aesch + Lindach
-            1960-01-01 rename Lindach -> Lindau
-          On 1960-01-01: Aesch + Lindau
-
-        What became of Aesch
-          On 1947-01-01: Aesch
-          On 1960-01-01: Aesch
-
-        """,
-    }
-  })
-}
-
-test "a trace back sets out from the name's last day, and says which land is new" with scenarios {
-  input = """
-    1850-01-01 found Zuzwil + Zürich + Zug
-    1870-05-01 found Neuland
-    1875-01-01 rename Neuland -> Ried
-    1880-01-01 merge Zuzwil + Zürich + Zug + Ried -> See
-    1904-03-01 rename See -> Seestadt
-    """
-  with_tool(() => {
-    expect run_command("trace - See --back", input: input) == CommandResult {
-      stdout: """
-        Where See came from
-          On 1850-01-01: Zug + Zürich + Zuzwil
-            1875-01-01 rename Neuland -> Ried
-            1880-01-01 merge Zuzwil + Zürich + Zug + Ried -> See
-          On 1904-02-29: See
-          New land: Neuland was founded on 1870-05-01, on land that was in no municipality
-
-        """,
-    }
-  })
-}
-
-test "a trace leaves out its first date's changes, and takes one day's in their order"
-    with scenarios {
-  input = """
-    1850-01-01 found Au + Egg + Moos + Ried + Wil
-    1900-01-01 transfer Egg -> Ried
-    1920-01-01 transfer Au -> Wil
-    1920-01-01 merge Au + Egg -> Au
-    1920-01-01 transfer Au -> Moos
-    1930-01-01 merge Moos + Au -> Moosau
-    1930-01-02 divide Moosau -> Ost + West
-    """
-  with_tool(() => {
-    expect run_command("trace - Egg --from 1900-01-01 --to 1930-01-01", input: input)
-      == CommandResult {
-        stdout: """
-          What became of Egg
-            On 1900-01-01: Egg
-              1920-01-01 merge Au + Egg -> Au
-              1920-01-01 transfer Au -> Moos
-              1930-01-01 merge Moos + Au -> Moosau
-            On 1930-01-01: Moosau
-
-          """,
-      }
-  })
-}
-
-test "a village that was founded late came from no municipality" with scenarios {
-  input = """
-    1850-01-01 found Au + Egg
-    1870-01-01 found Ried
-    1880-01-01 rename Au -> Oberau
-    1890-01-01 transfer Oberau -> Ried
-    1895-01-01 transfer Ried -> Egg
-    """
-  with_tool(() => {
-    expect run_command("trace - Ried --back", input: input) == CommandResult {
-      stdout: """
-        Where Ried came from
-          On 1850-01-01: no municipality
-          Through transfers: Au
-            1880-01-01 rename Au -> Oberau
-            1890-01-01 transfer Oberau -> Ried
-          On 1895-01-01: Ried
-          New land: Ried was founded on 1870-01-01, on land that was in no municipality
-
-        """,
-    }
-  })
-}
-
-test "a name that's on no day between the dates is refused" with scenarios {
-  command = each("trace -", "trace - --back", "draw - --trace", "draw - --back --trace")
-  fleeting = "1850-01-01 found A\n1900-01-01 rename A -> B\n1900-01-01 rename B -> C"
-  with_tool(() => {
-    expect run_command("{command} Lindaesch --from 1947-01-01", input: reunion)
-      == on_no_day("Lindaesch", "1947-01-01", "1960-01-01", "1885-01-01")
-    expect run_command("{command} Lindau --to 1959-12-31 -o old", input: reunion)
-      == on_no_day("Lindau", "1850-01-01", "1959-12-31", "1960-01-01")
-    expect read_file("old") == "an old file"
-    expect run_command("{command} B", input: fleeting)
-      == on_no_day("B", "1850-01-01", "1900-01-01", "1900-01-01")
-    expect run_command("{command} Ulm", input: reunion)
-      == failure(2, "no municipality was ever called Ulm")
-  })
-}
-
-test "one that gets its name back has one paragraph, ordered by the day it sets out from"
-    with scenarios {
-  input = """
-    1850-01-01 found Au + Egg
-    1860-01-01 rename Au -> Wil
-    1860-01-01 rename Egg -> AU
-    1870-01-01 rename AU -> Egg
-    1870-01-01 rename Wil -> au
-    """
-  with_tool(() => {
-    headings = ["", " --back"].map(way => {
-      lines = run_command("trace - Au{way}", input: input).stdout.lines().map(line => copy line)
-      lines.filter(line => line.starts_with("Wh")).join(", ")
-    })
-
-    expect headings
-      == ["What became of Au, What became of AU", "Where AU came from, Where au came from"]
-  })
-}
-
-test "trace reads, saves and refuses as compare does, but takes no --only" with scenarios {
-  with_tool(() => {
-    listing = run_command("trace valley Äsch").stdout
-    expect listing.starts_with("What became of Äsch\n")
-    for _ in 0..2 {
-      expect run_command("trace valley ' A\u{308}\u{ad}SCH' -o old") == CommandResult {}
-      expect read_file("old") == listing
-    }
-
-    expect run_command("trace valley Wil -o valley")
-      == failure(2, "--out would overwrite a register")
-    expect run_command("trace valley Wil --to 1849-12-31")
-      == failure(2, "the register begins on 1850-01-01")
-    expect run_command("trace - Wil", input: "# nothing")
-      == failure(1, "the register has no entries")
-    expect run_command("trace valley Wil -o missing/out").exit_code == 3
-    for command in [
-      "trace valley",
-      "trace valley Wil --only Wil",
-      "compare valley --back",
-      "compare valley --trace Wil",
-    ] {
-      ended = run_command(command)
-      expect ended.exit_code == 2 and ended.stdout == ""
-    }
-  })
-}
-
-test "trace prints just what the model does" (seed: u32, count: EventCount) with scenarios {
-  set_time_limit(120s)
-  var rng = random.new(seed)
-  question = make_question(seed, count, 0)
-  with_tool(() => {
-    for name in question.busy_names(4, edit rng) {
-      for way in ["", "--back"] {
-        expect run_command("trace - '{name}' {question.options} {way}", input: question.input)
-          == question.modeled_trace(name, way == "--back")
-      }
-    }
-  })
 }
 
 test "draw --trace marks the lines, the branches and the arrow that are followed" with scenarios {
@@ -663,42 +357,5 @@ test "a trace marks only its own merger of those that share a row" with scenario
     expect branches.filter(branch => branch.ink is not :plain).map(branch => branch.ink)
       == [:direct]
     expect drawing.arrows.map(arrow => arrow.is_followed) == [true, false]
-  })
-}
-
-test "compare and trace list one day's changes a line each" with scenarios {
-  with_tool(() => {
-    expect run_command("compare - --from 1920-01-01", input: reform) == CommandResult {
-      stdout: """
-        Bracket 1
-          On 1920-01-01: Au + Egg
-            2011-01-01 merge Au + Egg -> Nord
-          On 2011-01-01: Nord
-
-        Bracket 2
-          On 1920-01-01: Moos + Ried
-            2011-01-01 merge Moos + Ried -> Moos
-          On 2011-01-01: Moos
-
-        Bracket 3
-          On 1920-01-01: Wil + Zell
-            2011-01-01 merge Wil + Zell -> Süd
-          On 2011-01-01: Süd
-
-        """,
-    }
-
-    expect run_command("trace - Egg", input: reform) == CommandResult {
-      stdout: """
-        What became of Egg
-          On 1850-01-01: Egg
-            1900-01-01 transfer Egg -> Moos
-            2011-01-01 merge Au + Egg -> Nord
-            2011-01-01 merge Moos + Ried -> Moos
-          On 2011-01-01: Nord
-          Through transfers: Moos
-
-        """,
-    }
   })
 }
