@@ -1,8 +1,6 @@
 import random
-import ./plots
+import ./plots { as_founded, shuffled }
 import ./samples { EventCount, Year }
-
-fn as_founded(plot: Plot) -> List<Line> { List.filled_by(plot.enclosures.size, line => Line(line)) }
 
 // Whether the track is there just after this stage.
 fn Track.is_below(self, stage: Size) -> Bool {
@@ -34,9 +32,7 @@ test "tracks keep the storyline's order with room for names, and brackets hold j
 ) {
   var rng = random.new(seed)
   for plot in plots.of(samples.register(seed, count), a, b) {
-    var ranking = as_founded(plot)
-    rng.shuffle(edit ranking)
-    story = storyline.tell(plot, ranking)
+    story = storyline.tell(plot, shuffled(plot, seed))
     half_widths = plot.enclosures.map(_ => 10 + rng.below(50))
     placement = place(plot, story, half_widths)
     edges = placement.bracket_edges(plot)

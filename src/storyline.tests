@@ -1,14 +1,5 @@
-import random
-import ./plots
+import ./plots { as_founded, shuffled }
 import ./samples { EventCount, Year }
-
-fn as_founded(plot: Plot) -> List<Line> { List.filled_by(plot.enclosures.size, line => Line(line)) }
-
-fn shuffled(plot: Plot, seed: u32) -> List<Line> {
-  var ranking = as_founded(plot), rng = random.new(seed)
-  rng.shuffle(edit ranking)
-  ranking
-}
 
 // The order at the start, and after each stage that changes it.
 fn orders(text: Str, earlier: Int, later: Int) -> List<Text> {

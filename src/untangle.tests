@@ -44,7 +44,7 @@ test "three divisions that merge in a ring cross as little as they can" {
 test "a ranking always lists each line once" (seed: u32, count: EventCount, a: Year, b: Year) {
   var rng = random.new(seed)
   for plot in plots.of(samples.register(seed, count), a, b) {
-    lines = List.filled_by(plot.enclosures.size, line => Line(line))
+    lines = plots.as_founded(plot)
     expect chained(plot).sorted() == lines and varied(lines, edit rng).sorted() == lines
   }
 }

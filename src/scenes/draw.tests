@@ -30,11 +30,7 @@ test "a saved picture shows its lines, its arrow, its bracket and every name" wi
     1900-01-01 merge Au + Egg -> Auegg
     """
   with_tool(() => {
-    expect run_command("draw - -o out.svg", input: input) == CommandResult {}
-    source = read_file("out.svg") else panic("it was saved")
-    paint.expect_visible(source)
-
-    drawing = viewer.view(source).bands[0].drawings[0]
+    drawing = saved_band(input).drawings[0]
     expect drawing.marks.filter_map(mark => mark.name) == ["Au", "Egg", "Moos", "Moos", "Auegg"]
     expect drawing.strokes.count(stroke => stroke.kind is :straight) == 4
     expect drawing.arrows.size == 1 and drawing.brackets.size == 1

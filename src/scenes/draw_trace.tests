@@ -1,7 +1,6 @@
 // What `draw --trace` marks.
 import random
-import server/scenarios { CommandResult, read_file, run_command }
-import ../paint
+import server/scenarios { run_command }
 import ../samples { EventCount }
 import ../viewer
 import ./expected { failure, make_question }
@@ -11,19 +10,15 @@ import ./tool { ask, saved_band, with_tool }
 
 test "draw --trace marks the lines, the branches and the arrow that are followed" with scenarios {
   with_tool(() => {
-    expect run_command("draw - --trace egg -o out.svg", input: moor) == CommandResult {}
-    source = read_file("out.svg") else panic("it was saved")
-    paint.expect_visible(source)
-
-    page = viewer.view(source)
-    expect marked_stretches(page.bands[0]) == [
+    band = saved_band(moor, "--trace egg")
+    expect marked_stretches(band) == [
       "Au 1893-1952 direct",
       "Egg 1850-1893 direct",
       "Moos 1911-1934 indirect",
       "Riedmoos 1934-1952 indirect",
     ]
 
-    drawing = page.bands[0].drawings[0]
+    drawing = band.drawings[0]
     branches = drawing.strokes.filter(stroke => stroke.kind is :junction)
     expect branches.map(branch => branch.ink.name).sorted() == ["direct", "indirect", "plain"]
     expect drawing.arrows.map(arrow => arrow.is_followed) == [false, true, false]

@@ -16,6 +16,7 @@ pub fn with_tool(scene: fn()) {
   )
 }
 
+// Saves a picture of one shelf, expects all of it to be visible, and reads it back.
 pub fn saved_band(register_text: Str, options: Str = "") -> viewer.Band {
   write_file("reg", register_text)
   expect run_command("draw reg {options} -o out.svg") == CommandResult {}
