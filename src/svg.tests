@@ -115,15 +115,32 @@ fn checked_page(changes: [Change], period: Period, query: Query? = none) -> Page
   page
 }
 
+fn random_period(changes: [Change], edit rng: random.Rng) -> Period {
+  (earlier, later) = samples.two_dates(changes, edit rng)
+  Period { earlier, later }
+}
+
+// Traces a party to one of these changes, both forward and back.
+fn random_query(changes: [Change], edit rng: random.Rng) -> Query {
+  change = changes[rng.below(changes.size)]
+  parties = change.from + change.to
+  Query { name: parties[rng.below(parties.size)], direction: each(:forward, :back) }
+}
+
+// The changes on or between the dates, since a trace of most other names marks little. If there are
+// none, any change will do.
+fn busy(changes: [Change], period: Period) -> List<Change> {
+  within = changes.filter(change => period.earlier <= change.date <= period.later)
+  if within.is_empty() { changes } else { within }
+}
+
 test "the finished picture keeps the rules" (seed: u32, count: EventCount) {
   set_time_limit(120s)
   var rng = random.new(seed)
   changes = samples.untidy(seed, samples.changes(seed, count))
-  (earlier, later) = samples.two_dates(changes, edit rng)
-  _ = checked_page(changes, Period { earlier, later })
+  _ = checked_page(changes, random_period(changes, edit rng))
 }
 
-// The name is a party's between the dates if there's one, since nothing happens to most others.
 test "a traced picture keeps the rules, and marks just what the model follows" (
   seed: u32,
   count: EventCount,
@@ -131,16 +148,8 @@ test "a traced picture keeps the rules, and marks just what the model follows" (
   set_time_limit(120s)
   var rng = random.new(seed)
   changes = samples.untidy(seed, samples.changes(seed, count))
-  (earlier, later) = samples.two_dates(changes, edit rng)
-  busy = changes
-    .filter(change => earlier <= change.date <= later)
-    .flat_map(change => change.from + change.to)
-  name = rng.choice(busy) else changes[0].to[0]
-  _ = checked_page(
-    changes,
-    Period { earlier, later },
-    Query { name, direction: each(:forward, :back) },
-  )
+  period = random_period(changes, edit rng)
+  _ = checked_page(changes, period, random_query(busy(changes, period), edit rng))
 }
 
 type VillageCount = Int where 2 <= it <= 10
@@ -153,14 +162,8 @@ test "each line can be followed through a tangle, marked or not" (
   set_time_limit(120s)
   var rng = random.new(seed)
   changes = samples.tangle(seed, villages)
-  (earlier, later) = samples.two_dates(changes, edit rng)
-  busy = changes.filter(change => earlier <= change.date <= later).flat_map(change => change.to)
-  query = Query {
-    name: rng.choice(busy) else changes[0].to[0],
-    direction: if rng.below(2) == 0 { :forward } else { :back },
-  }
-
-  _ = checked_page(changes, Period { earlier, later }, query)
+  period = random_period(changes, edit rng)
+  _ = checked_page(changes, period, random_query(busy(changes, period), edit rng))
 }
 
 // Each line is a year, a verb, and the names on either side of the arrow.
@@ -277,10 +280,8 @@ test "a picture keeps the rules when all its changes fall on three days" (
     changes[at].date = samples.days_after(new_year(1860), 3 * at / changes.size)
   }
 
-  (earlier, later) = samples.two_dates(changes, edit rng)
-  name = changes[rng.below(changes.size)].to[0]
-  query = Query { name, direction: if rng.below(2) == 0 { :forward } else { :back } }
-  _ = checked_page(changes, Period { earlier, later }, query)
+  period = random_period(changes, edit rng)
+  _ = checked_page(changes, period, random_query(changes, edit rng))
 }
 
 // Each name is given, lost or given again among other changes of the same day.
