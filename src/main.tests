@@ -18,6 +18,18 @@ test "a register that's refused exits with 1, and leaves the output alone" with 
   })
 }
 
+test "an event just outside a municipality's span is refused" with scenarios {
+  start = "1850-01-01 found Au + Egg + Moos"
+  too_late = "{start}\n1900-01-01 merge Au + Egg -> Au\n1900-01-01 transfer Egg -> Moos\n"
+  too_early = "{start}\n1900-01-01 merge Au + Egg -> Auegg\n1899-12-31 transfer Moos -> Auegg\n"
+  with_tool(() => {
+    expect run_command("compare - --to 1860-01-01", input: too_late)
+      == failure(1, "line 3: Egg ended on 1900-01-01")
+    expect run_command("draw -", input: too_early)
+      == failure(1, "line 3: there's no Auegg until 1900-01-01, on line 2")
+  })
+}
+
 test "a comment after an entry is refused" with scenarios {
   input = "1850-01-01 found Au + Egg\n1900-01-01 merge Au + Egg -> Au # by decree\n"
   with_tool(() => {

@@ -31,6 +31,42 @@ test "compares the register's first and last dates unless it's given others" wit
   })
 }
 
+test "a change on the later date ties a bracket, and one on the earlier date doesn't"
+    with scenarios {
+  input = """
+    1850-01-01 found Au + Egg + Moos + Ried + Wil
+    1900-01-01 transfer Au -> Egg
+    1920-01-01 divide Moos -> Moos + Neumoos
+    1950-01-01 transfer Neumoos -> Ried: the mill
+    1950-01-02 merge Wil + Au -> Wil
+    """
+  with_tool(() => {
+    expect run_command("compare - --from 1900-01-01 --to 1950-01-01", input: input)
+      == CommandResult {
+        stdout: """
+          Bracket 1
+            On 1900-01-01: Au
+            On 1950-01-01: Au
+
+          Bracket 2
+            On 1900-01-01: Egg
+            On 1950-01-01: Egg
+
+          Bracket 3
+            On 1900-01-01: Moos + Ried
+              1920-01-01 divide Moos -> Moos + Neumoos
+              1950-01-01 transfer Neumoos -> Ried: the mill
+            On 1950-01-01: Moos + Neumoos + Ried
+
+          Bracket 4
+            On 1900-01-01: Wil
+            On 1950-01-01: Wil
+
+          """,
+      }
+  })
+}
+
 test "--only finds a lineage by any name that it has had, and keeps its numbers" with scenarios {
   with_tool(() => {
     expect run_command("compare valley --only egg")
@@ -40,6 +76,30 @@ test "--only finds a lineage by any name that it has had, and keeps its numbers"
     expect run_command("compare valley --only Egg --only Au") == run_command("compare valley")
     expect run_command("compare valley --only Egg --only Ulm")
       == failure(2, "no municipality was ever called Ulm")
+  })
+}
+
+test "--only shows every lineage that has had the name" with scenarios {
+  input = """
+    1850-01-01 found Au + Rüti + Egg + Moos
+    1880-01-01 merge Rüti + Egg -> Berg
+    1900-01-01 rename Moos -> Rüti
+    """
+  with_tool(() => {
+    expect run_command("compare - --only RU\u{308}TI --from 1890-01-01", input: input)
+      == CommandResult {
+        stdout: """
+          Bracket 2
+            On 1890-01-01: Moos
+              1900-01-01 rename Moos -> Rüti
+            On 1900-01-01: Rüti
+
+          Bracket 3
+            On 1890-01-01: Berg
+            On 1900-01-01: Berg
+
+          """,
+      }
   })
 }
 
@@ -67,6 +127,32 @@ test "a bracket that gains land from no municipality says so" with scenarios {
       .contains("On 1850-01-01: no municipality\n  On 1860-01-01: B\n")
     expect run_command("draw -", input: input).stdout.contains("A dashed bracket gains land")
     expect not run_command("compare - --from 1860-01-01", input: input).stdout.contains("Not the")
+  })
+}
+
+test "a late founding is named in its bracket, whether or not it has merged" with scenarios {
+  input = """
+    1850-01-01 found Au
+    1860-01-01 found Ried
+    1865-01-01 found Neudorf
+    1870-01-01 merge Au + Ried -> Au
+    """
+  with_tool(() => {
+    expect run_command("compare -", input: input) == CommandResult {
+      stdout: """
+        Bracket 1
+          On 1850-01-01: Au
+            1870-01-01 merge Au + Ried -> Au
+          On 1870-01-01: Au
+          Not the same land: Ried was founded on 1860-01-01, on land that was in no municipality
+
+        Bracket 2
+          On 1850-01-01: no municipality
+          On 1870-01-01: Neudorf
+          Not the same land: Neudorf was founded on 1865-01-01, on land that was in no municipality
+
+        """,
+    }
   })
 }
 

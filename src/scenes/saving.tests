@@ -99,6 +99,23 @@ test "a register without its foundings is kept, however its names are written" w
   })
 }
 
+test "a list of later changes is kept, even if it has a line that would be refused" with scenarios {
+  kept = """
+    title: Later changes
+    # The foundings are in another file.
+
+      1900-01-01 merge Au + Egg -> Au
+    1910-01-01 rename Au -> S:t Anna
+
+    """
+  with_tool(() => {
+    write_file("changes", kept)
+    expect run_command("trace - Au -o changes", input: "1850-01-01 found Au + Egg\n")
+      == failure(2, "--out would overwrite a register")
+    expect read_file("changes") == kept
+  })
+}
+
 test "a file that only mentions a founding is replaced" with scenarios {
   mention = each(
     "# 1850-01-01 found A",
@@ -143,6 +160,14 @@ test "a register that's there before the input has been read is never replaced" 
 
     // Only a run that had already read the old register may have been too late to see the new one.
     expect read_file("old") == newer or read_file("old") == listing
+  })
+}
+
+test "an output in a missing folder exits with 3" with scenarios {
+  with_tool(() => {
+    ended = run_command("draw - -o missing/out.svg", input: "1850-01-01 found Au + Egg\n")
+    expect ended.exit_code == 3 and ended.stdout == ""
+    expect ended.stderr.contains("can't write the output")
   })
 }
 

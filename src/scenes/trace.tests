@@ -1,6 +1,6 @@
 // What `trace` prints.
 import random
-import server/scenarios { CommandResult, read_file, run_command }
+import server/scenarios { CommandResult, read_file, run_command, write_file }
 import ../samples { EventCount }
 import ./expected { failure, make_question, on_no_day }
 import ./registers { moor, reunion }
@@ -56,6 +56,32 @@ test "each municipality that has had the name gets a paragraph" with scenarios {
         What became of Aesch
           On 1947-01-01: Aesch
           On 1960-01-01: Aesch
+
+        """,
+    }
+  })
+}
+
+test "a trace back has a paragraph for each too, however the file is spaced" with scenarios {
+  lines = [
+    "\u{feff}title: Lindaesch",
+    "1850-01-01\tfound Aesch+Lindach",
+    "1885-01-01 merge Aesch + Lindach->Lindaesch",
+    "1947-01-01 divide  Lindaesch -> Aesch + Lindach",
+  ]
+  with_tool(() => {
+    write_file("reg", "{lines.join("\r\n")}\r\n")
+    expect run_command("trace reg Aesch --back") == CommandResult {
+      stdout: """
+        Where Aesch came from
+          On 1850-01-01: Aesch
+          On 1884-12-31: Aesch
+
+        Where Aesch came from
+          On 1850-01-01: Aesch + Lindach
+            1885-01-01 merge Aesch + Lindach -> Lindaesch
+            1947-01-01 divide Lindaesch -> Aesch + Lindach
+          On 1947-01-01: Aesch
 
         """,
     }
