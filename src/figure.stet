@@ -104,13 +104,11 @@ pub fn Figure.shapes(self, rows: Timeline, query: Query? = none) -> Shapes {
 
   for number, stage in @stages {
     for (line, x) in starting[number] { x_of[line] = x }
-    if stage.is_crossing { continue }
-
     y = rows.levels[@slots[number]]
-    if stage.turn is :event(at) {
-      @add_event(edit shapes, at, x_of, y, marks)
-    } else {
-      @add_compared_names(edit shapes, @plot.date_of(stage.turn), x_of, y)
+    match stage.kind {
+      :event(at) => @add_event(edit shapes, at, x_of, y, marks)
+      :earlier_date | :later_date => @add_compared_names(edit shapes, stage.date, x_of, y)
+      :crossing(_) => {}
     }
   }
 
@@ -123,8 +121,7 @@ pub fn Figure.shapes(self, rows: Timeline, query: Query? = none) -> Shapes {
 fn Figure.event_levels(self, rows: Timeline) -> List<Int> {
   var levels = List.filled(@plot.lineage.events.size, 0)
   for number, stage in @stages {
-    if stage.is_crossing { continue }
-    :event(at) = stage.turn else continue
+    :event(at) = stage.kind else continue
     y = rows.levels[@slots[number]]
     levels[at] = match @plot.lineage.events[at].entry.kind {
       :merger => y - bend_end
@@ -151,7 +148,7 @@ fn Figure.add_lines(self, edit shapes: Shapes, rows: Timeline, marks: Marks) {
   // In a crossing, the tiers on which each line leaves its old track and reaches its new one.
   var leaves = Map<TrackId, Int>(), arrives = Map<TrackId, Int>()
   for bend in @placement.bends {
-    if bend.moves.is_empty() or not @stages[bend.stage].is_crossing { continue }
+    if bend.moves.is_empty() or @stages[bend.stage].kind is not :crossing(_) { continue }
     leaves[bend.from] = bend.moves[0].tier
     arrives[bend.to] = bend.moves[bend.moves.size - 1].tier
   }
@@ -196,7 +193,7 @@ fn Figure.add_bend(self, edit shapes: Shapes, rows: Timeline, bend: Bend, marks:
     shapes.curves.push(Curve {
       from: Point { x: move.from, y: y - bend_start },
       to: Point { x: move.to, y: y - bend_end },
-      is_crossing: @stages[bend.stage].is_crossing,
+      is_crossing: @stages[bend.stage].kind is :crossing(_),
       mark: marks.between(giver, y - bend_start, taker, y - bend_end),
     })
   }

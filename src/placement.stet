@@ -49,14 +49,16 @@ pub fn place(plot: Plot, story: Storyline, half_widths: [Int]) -> Placement {
 
   for number, stage in story.stages {
     if not stage.continues_round { walk.sources = Map() }
-    if stage.is_crossing or stage.turn is :event(_) {
-      walk.follow(number, stage, half_widths)
-      walk.keep_apart(plot, stage.at, stage.at + stage.below.size)
-    } else if stage.turn is :earlier_date {
-      walk.is_in_period = true
-      walk.keep_apart(plot, 0, walk.order.size)
-    } else {
-      walk.is_in_period = false
+    match stage.kind {
+      :event(_) | :crossing(_) => {
+        walk.follow(number, stage, half_widths)
+        walk.keep_apart(plot, stage.at, stage.at + stage.below.size)
+      }
+      :earlier_date => {
+        walk.is_in_period = true
+        walk.keep_apart(plot, 0, walk.order.size)
+      }
+      :later_date => walk.is_in_period = false
     }
   }
 
@@ -94,7 +96,7 @@ fn Walk.follow(edit self, number: Size, stage: Stage, half_widths: [Int]) {
   }
 
   for at, to in below {
-    if stage.is_crossing {
+    if stage.kind is :crossing(_) {
       @add_bend(number, track_of[stage.below[at]], to)
     } else {
       for from in above { @add_bend(number, from, to) }
@@ -192,10 +194,10 @@ fn Placement.route(edit self, plot: Plot, story: Storyline) {
   for at, edit bend in @bends {
     (from, to, stage) = (@tracks[bend.from], @tracks[bend.to], story.stages[bend.stage])
     line = from.line else panic("a fence never bends")
-    if plot.date_of(stage.turn) < plot.lineage.municipalities[line].founded { continue }
+    if stage.date < plot.lineage.municipalities[line].founded { continue }
 
     move = Move { from: from.x, to: to.x }
-    if stage.is_crossing {
+    if stage.kind is :crossing(_) {
       crossings.get_or_insert(bend.stage, []).push((at, move))
     } else {
       bend.moves = [move]

@@ -20,7 +20,13 @@ test "a new municipality lies midway between its partners, and one that carries 
 }
 
 test "only the line that changes places bends" {
-  stage = Stage { turn: :later_date, is_crossing: true, above: [0, 1, 2, 3], below: [3, 0, 1, 2] }
+  stage = Stage {
+    date: samples.new_year(1850),
+    kind: :crossing(:below_brackets),
+    above: [0, 1, 2, 3],
+    below: [3, 0, 1, 2],
+  }
+
   expect straight_lines(stage).keys().sorted() == [0, 1, 2]
 }
 
@@ -40,7 +46,7 @@ test "tracks keep the storyline's order with room for names, and brackets hold j
     var order = copy story.start, is_in_period = false
     for number, stage in story.stages {
       splice(edit order, stage.at, stage.above.size, stage.below)
-      if stage.turn is not :event(_) { is_in_period = stage.turn is :earlier_date }
+      if stage.kind is :earlier_date | :later_date { is_in_period = stage.kind is :earlier_date }
 
       tracks = placement.tracks
         .filter(track => track.line is not none and track.is_below(number))

@@ -14,18 +14,20 @@ import ./lineages { Line, Lineage }
 // The bracket that a line is in. One that's in none has to stay outside all of them.
 pub type Enclosure = bracket(Size) | outside
 
-// What happens, which is an event by its position in the lineage, or one of the compared dates.
-pub type Turn = event(Size) | earlier_date | later_date
+// What's drawn side by side: some events of one day, or the names on one of the compared dates.
+// An event is given by its position in the lineage, and any transfers come last.
+pub type Round = events(List<Size>) | earlier_date | later_date
 
-// Turns of one day that can be drawn side by side. Any transfers come last.
-pub type Round = List<Turn>
+// Lines cross once they no longer have to lie together, as a division's parts or as a bracket.
+pub type Crossing = below_division | below_brackets
+
+// A crossing has the same lines above and below, in another order. It's in no round.
+pub type StageKind = event(Size) | earlier_date | later_date | crossing(Crossing)
 
 // One step down the page: from position `at`, the lines `above` give way to the lines `below`.
-// A crossing has the same lines in another order, and comes after the round that ends with its
-// turn.
 pub data Stage {
-  turn: Turn,
-  is_crossing: Bool = false,
+  date: Date,
+  kind: StageKind,
   // Whether it's in the same round as the stage before it.
   continues_round: Bool = false,
   at: Size = 0,
@@ -42,9 +44,9 @@ pub fn Plot.new(take lineage: Lineage, period: Period, found: Groups) -> Plot {
   enclosures =
     lineage.ids.map(id => found.group_of[id].map(n => Enclosure.bracket(n)) else Enclosure.outside)
   var plot = Plot { lineage, period, enclosures, rounds: rounds_of(lineage.events) }
-  for turn in [Turn.earlier_date, Turn.later_date] {
-    at = plot.rounds.count(round => plot.date_of(round[0]) <= plot.date_of(turn))
-    plot.rounds.insert(at, [turn])
+  for compared in [Round.earlier_date, Round.later_date] {
+    at = plot.rounds.count(round => plot.date_of(round) <= plot.date_of(compared))
+    plot.rounds.insert(at, compared)
   }
 
   plot
@@ -54,7 +56,7 @@ pub fn Plot.new(take lineage: Lineage, period: Period, found: Groups) -> Plot {
 // Otherwise a line could end before it began, or one change could hide another. But a transfer
 // leaves the lines as they are, so another can share its round.
 fn rounds_of(events: [Event]) -> List<Round> {
-  var rounds = List<Round>(), first_of_day = 0, last_changes = Map<Line, (Int, Bool)>()
+  var rounds = List<List<Size>>(), first_of_day = 0, last_changes = Map<Line, (Int, Bool)>()
   for at, event in events {
     if at > 0 and events[at - 1].date() != event.date() { first_of_day = rounds.size }
 
@@ -67,19 +69,18 @@ fn rounds_of(events: [Event]) -> List<Round> {
 
     for line in parties { last_changes[line] = (number, is_transfer) }
     if number == rounds.size { rounds.push([]) }
-    rounds[number].push(:event(at))
+    rounds[number].push(at)
   }
 
-  for edit round in rounds {
-    round.sort_by(turn => turn is :event(at) and events[at].entry.kind is :transfer)
-  }
-
-  rounds
+  rounds.map(round => Round.events(round.sorted_by(at => events[at].entry.kind is :transfer)))
 }
 
-pub fn Plot.date_of(self, turn: Turn) -> Date {
-  match turn {
-    :event(at) => @lineage.events[at].date()
+// Each event and each of the two dates has a stage, and any crossings add to that.
+pub fn Plot.least_stage_count(self) -> Size { @lineage.events.size + 2 }
+
+fn Plot.date_of(self, round: Round) -> Date {
+  match round {
+    :events(numbers) => @lineage.events[numbers[0]].date()
     :earlier_date => @period.earlier
     :later_date => @period.later
   }
@@ -99,41 +100,54 @@ pub fn Plot.has_label(self, event: Event, result_at: Size) -> Bool {
   is_new_name and not @is_shown_below(line, event.date(), event.entry.to[result_at])
 }
 
+// The state of the walk up the page: the lines that it has come to, and the stages below them, from
+// the last.
+type Rewind { order: List<Line>, stages: List<Stage> = [] }
+
 // Where lines could lie in any order, they keep the one in `ranking`, which lists them all.
 pub fn tell(plot: Plot, ranking: [Line]) -> Storyline {
   var rank = List.filled(ranking.size, 0)
   for at, line in ranking { rank[line] = at }
 
-  var order = ranking.filter(line => plot.lineage.municipalities[line].ended is none)
-  var stages = List<Stage>()
+  living = ranking.filter(line => plot.lineage.municipalities[line].ended is none)
+  var rewind = Rewind { order: living }
+  rewind.stages.reserve(plot.least_stage_count())
   for round in reverse plot.rounds {
-    // Lines only cross below a whole round, so that nothing comes between its changes.
-    last = round[round.size - 1]
-    for turn in reverse round {
-      if turn is :later_date {
-        undo_crossing(edit order, edit stages, last, 0, by_bracket(order, plot.enclosures))
-      } else if turn is :event(number) and plot.lineage.events[number].entry.kind is :division {
-        bring_together(edit order, edit stages, last, plot.lineage.events[number].to)
-      }
-    }
-
-    for position, turn in reverse round {
-      continues_round = position > 0
-      if turn is :event(number) and plot.lineage.events[number].entry.kind is not :transfer {
-        event = plot.lineage.events[number]
-        at = leftmost(order, event.to)
-        above = event.from.sorted_by(line => rank[line])
-        below = copy order[at..at + event.to.size]
-        splice(edit order, at, below.size, above)
-        stages.push(Stage { turn, continues_round, at, above, below })
-      } else {
-        stages.push(Stage { turn, continues_round })
+    date = plot.date_of(round)
+    match round {
+      :events(numbers) => rewind.undo_events(date, plot.lineage.events, numbers, rank)
+      :earlier_date => rewind.stages.push(Stage { date, kind: :earlier_date })
+      :later_date => {
+        rewind.undo_crossing(date, :below_brackets, 0, by_bracket(rewind.order, plot.enclosures))
+        rewind.stages.push(Stage { date, kind: :later_date })
       }
     }
   }
 
-  stages.reverse()
-  Storyline { start: order, stages }
+  rewind.stages.reverse()
+  Storyline { start: take rewind.order, stages: take rewind.stages }
+}
+
+// `tell` runs once for each try of the search, and is measurably slower if this is a call.
+inline fn Rewind.undo_events(edit self, date: Date, events: [Event], round: [Size], rank: [Int]) {
+  // Lines only cross below a whole round, so that nothing comes between its changes.
+  for number in reverse round {
+    if events[number].entry.kind is :division { @bring_together(date, events[number].to) }
+  }
+
+  for position, number in reverse round {
+    event = events[number]
+    continues_round = position > 0
+    if event.entry.kind is :transfer {
+      @stages.push(Stage { date, kind: :event(number), continues_round })
+    } else {
+      at = leftmost(@order, event.to)
+      above = event.from.sorted_by(line => rank[line])
+      below = copy @order[at..at + event.to.size]
+      splice(edit @order, at, below.size, above)
+      @stages.push(Stage { date, kind: :event(number), continues_round, at, above, below })
+    }
+  }
 }
 
 // Replaces `count` items from position `at`.
@@ -146,16 +160,11 @@ pub fn splice(edit order: List<Size>, at: Size, count: Size, items: [Size]) {
 }
 
 // Puts the lines from position `at` in the order `above`, and records that they cross.
-fn undo_crossing(
-  edit order: List<Line>,
-  edit stages: List<Stage>,
-  turn: Turn,
-  at: Size,
-  above: [Line],
-) {
-  if order[at..at + above.size] == above { return }
-  stages.push(Stage { turn, is_crossing: true, at, above, below: order[at..at + above.size] })
-  splice(edit order, at, above.size, above)
+fn Rewind.undo_crossing(edit self, date: Date, crossing: Crossing, at: Size, above: [Line]) {
+  below = @order[at..at + above.size]
+  if below == above { return }
+  @stages.push(Stage { date, kind: :crossing(crossing), at, above, below })
+  splice(edit @order, at, above.size, above)
 }
 
 pub fn place_of(order: [Line], line: Line) -> Size {
@@ -171,14 +180,14 @@ fn leftmost(order: [Line], lines: [Line]) -> Size {
 
 // Moves `lines` beside the middle one of them. Nothing moves outside the stretch that they cover,
 // so a bracket that has them all stays in one piece. So do the parts of any other division.
-fn bring_together(edit order: List<Line>, edit stages: List<Stage>, turn: Turn, lines: [Line]) {
-  places = lines.map(line => place_of(order, line)).sorted()
+fn Rewind.bring_together(edit self, date: Date, lines: [Line]) {
+  places = lines.map(line => place_of(@order, line)).sorted()
   (first, middle, last) = (places[0], places[places.size / 2], places[places.size - 1])
   if last - first + 1 == lines.size { return }
 
-  left = order[first..middle].filter(line => not lines.has(line))
-  right = order[middle..last].filter(line => not lines.has(line))
-  undo_crossing(edit order, edit stages, turn, first, left + places.map(at => order[at]) + right)
+  left = @order[first..middle].filter(line => not lines.has(line))
+  right = @order[middle..last].filter(line => not lines.has(line))
+  @undo_crossing(date, :below_division, first, left + places.map(at => @order[at]) + right)
 }
 
 // Puts each bracket's lines together, around their average position.

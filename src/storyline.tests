@@ -39,8 +39,16 @@ test "a change waits for a later round only if one of its parties has changed th
     1860-01-01 divide C -> C1 + C2
     1860-01-02 merge Y + C1 + D -> Z
     """
-  expect plots.of(text, 1850, 1860)[0].rounds.map(round => round.map(turn => "{turn}").join(" "))
-    == ["earlier_date", "event(1) event(3) event(0)", "event(2)", "later_date", "event(4)"]
+  expect plots.of(text, 1850, 1860)[0].rounds
+    == [:earlier_date, :events([1, 3, 0]), :events([2]), :later_date, :events([4])]
+}
+
+fn stage_kinds(round: Round) -> List<StageKind> {
+  match round {
+    :events(numbers) => numbers.map(number => StageKind.event(number))
+    :earlier_date => [:earlier_date]
+    :later_date => [:later_date]
+  }
 }
 
 fn expect_brackets_whole(plot: Plot, order: [Line]) {
@@ -60,8 +68,8 @@ test "whatever the ranking, partners are side by side and brackets are whole" (
     story = tell(plot, shuffled(plot, seed))
     lines = plot.lineage.municipalities
     expect story.start.sorted() == as_founded(plot).filter(line => lines[line].is_original)
-    expect story.stages.filter(stage => not stage.is_crossing).map(stage => stage.turn)
-      == plot.rounds.flat_map(round => round)
+    expect story.stages.filter(stage => stage.kind is not :crossing(_)).map(stage => stage.kind)
+      == plot.rounds.flat_map(round => stage_kinds(round))
 
     var order = copy story.start, is_in_period = false
     for stage in story.stages {
@@ -69,15 +77,16 @@ test "whatever the ranking, partners are side by side and brackets are whole" (
       expect order[stage.at..end] == stage.above
       order = order[..stage.at] + stage.below + order[end..]
 
-      if stage.is_crossing {
-        expect stage.above.sorted() == stage.below.sorted()
-      } else if stage.turn is :event(at) {
-        event = plot.lineage.events[at]
-        expect event.entry.kind is :transfer
-          or (stage.above.sorted(), stage.below.sorted())
-            == (event.from.sorted(), event.to.sorted())
-      } else {
-        is_in_period = stage.turn is :earlier_date
+      match stage.kind {
+        :crossing(_) => expect stage.above.sorted() == stage.below.sorted()
+        :event(at) => {
+          event = plot.lineage.events[at]
+          expect event.entry.kind is :transfer
+            or (stage.above.sorted(), stage.below.sorted())
+              == (event.from.sorted(), event.to.sorted())
+        }
+        :earlier_date => is_in_period = true
+        :later_date => is_in_period = false
       }
 
       if is_in_period { expect_brackets_whole(plot, order) }
@@ -87,6 +96,6 @@ test "whatever the ranking, partners are side by side and brackets are whole" (
 
 test "mergers alone never cross" (seed: u32, count: EventCount, a: Year, b: Year) {
   for plot in plots.of(samples.text(samples.changes(seed, count, ["merge", "rename"])), a, b) {
-    expect not tell(plot, shuffled(plot, seed)).stages.any(stage => stage.is_crossing)
+    expect not tell(plot, shuffled(plot, seed)).stages.any(stage => stage.kind is :crossing(_))
   }
 }

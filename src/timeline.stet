@@ -5,7 +5,7 @@
 import time { Date }
 import ./history { Event }
 import ./lineages { Line }
-import ./storyline { Plot, Storyline, place_of, splice }
+import ./storyline { Plot, StageKind, Storyline, place_of, splice }
 
 // The parts of one day, in order, with the room that a tier needs above and below its own level.
 pub table Phase | above: Int | below: Int {
@@ -25,13 +25,12 @@ pub fn Slot.lower_by(self, tiers: Int) -> Slot { Slot { ..self, tier: @tier + ti
 
 pub data Timeline { levels: Map<Slot, Int>, bottom: Int }
 
-// What the tiers of one round hold so far. They count from `first`, and there's always one.
+// What the tiers of one round hold so far.
 type Tiers {
-  first: Int,
   // The lines that have a name on the first tier.
   labeled: Set<Line> = Set(),
   // For each tier, the positions of its arrows' left and right ends.
-  arrows: List<List<(Size, Size)>> = [[]],
+  arrows: List<List<(Size, Size)>> = [],
   // For each line, the tier of its last arrow.
   last_arrows: Map<Line, Int> = Map(),
 }
@@ -62,29 +61,31 @@ fn Tiers.add_arrow(edit self, giver: Line, taker: Line, order: [Line]) -> Int {
   tier
 }
 
-// Returns the first slot of each stage. Each round and each crossing begins on a new tier, and a
-// crossing takes as many as `tier_counts` says.
+table phase_of(kind: StageKind) -> Phase {
+  :event(_)                  => :change
+  :crossing(:below_division) => :change
+  :earlier_date              => :earlier_date
+  :later_date                => :later_date
+  :crossing(:below_brackets) => :afterward
+}
+
+// Returns the first slot of each stage, which takes as many tiers as `tier_counts` says. Each round
+// and each crossing begins on the first tier of its row that's still free.
 pub fn slots_of(plot: Plot, story: Storyline, tier_counts: [Int]) -> List<Slot> {
-  var slots = List<Slot>(), order = copy story.start, tiers = Tiers { first: 0 }
+  var slots = List<Slot>(), order = copy story.start
+  var round = Tiers {}, round_top = 0, first_free = 0
   for number, stage in story.stages {
-    phase: Phase = match stage.turn {
-      :event(_) => :change
-      :earlier_date => :earlier_date
-      :later_date => if stage.is_crossing { :afterward } else { :later_date }
-    }
-
-    date = plot.date_of(stage.turn)
+    (date, phase) = (stage.date, phase_of(stage.kind))
+    is_same_row = slots.last() is some(last) and last.date == date and last.phase == phase
+    if not is_same_row { first_free = 0 }
     if not stage.continues_round {
-      is_same_row = slots.last() is some(last) and last.date == date and last.phase == phase
-      tiers = Tiers { first: if is_same_row { tiers.first + tiers.arrows.size } else { 0 } }
+      round = Tiers {}
+      round_top = first_free
     }
 
-    var tier = tiers.first
-    if stage.is_crossing {
-      tiers.arrows.grow_to(tier_counts[number], [])
-    } else if stage.turn is :event(at) {
-      tier += tiers.add(plot, plot.lineage.events[at], order)
-    }
+    var tier = round_top
+    if stage.kind is :event(at) { tier += round.add(plot, plot.lineage.events[at], order) }
+    first_free = max(first_free, tier + tier_counts[number])
 
     slots.push(Slot { date, phase, tier })
     splice(edit order, stage.at, stage.above.size, stage.below)

@@ -18,7 +18,7 @@ pub fn best_storyline(plot: Plot) -> Storyline {
 
   count = ranking.size
   var last_gain = 0
-  for attempt in 0..search_work / (count * plot.rounds.sum(round => round.size)) {
+  for attempt in 0..search_work / (count * plot.least_stage_count()) {
     if least == 0 or attempt - last_gain > patience_per_line * count { break }
 
     candidate = varied(ranking, edit rng)
@@ -51,12 +51,18 @@ fn clutter(plot: Plot, story: Storyline) -> Int {
   var order = copy story.start, total = 0
   var was_at = List.filled(plot.enclosures.size, 0)
   for stage in story.stages {
-    if stage.is_crossing {
-      for at, line in stage.above { was_at[line] = at }
-      for at, line in stage.below { total += (at - was_at[line]).abs() }
-    } else if stage.turn is :event(at) and plot.lineage.events[at].entry.kind is :transfer {
-      event = plot.lineage.events[at]
-      total += (place_of(order, event.from[0]) - place_of(order, event.to[0])).abs() - 1
+    match stage.kind {
+      :crossing(_) => {
+        for at, line in stage.above { was_at[line] = at }
+        for at, line in stage.below { total += (at - was_at[line]).abs() }
+      }
+      :event(at) => {
+        event = plot.lineage.events[at]
+        if event.entry.kind is :transfer {
+          total += (place_of(order, event.from[0]) - place_of(order, event.to[0])).abs() - 1
+        }
+      }
+      :earlier_date | :later_date => {}
     }
 
     splice(edit order, stage.at, stage.above.size, stage.below)
