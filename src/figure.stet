@@ -1,10 +1,10 @@
 // Draws one lineage, as shapes whose meaning tests can still see. svg.stet gives them their looks.
 import time { Date }
 import unicode
-import ./crossing
+import ./crossing { Move }
 import ./lineages { Line }
 import ./marks { Mark, Marks }
-import ./placement { Bend, Placement, TrackId }
+import ./placement { Link, Placement, Track }
 import ./register
 import ./storyline { Plot, Stage }
 import ./timeline { Phase, Slot, Timeline }
@@ -40,6 +40,9 @@ pub data Shapes {
   frames: List<Frame> = [],
 }
 
+// A line runs straight down between these heights.
+data Run { line: Line, x: Int, top: Int, bottom: Int }
+
 // A lineage that has been laid out from left to right, and is waiting for a timeline.
 pub type Figure { plot: Plot, stages: List<Stage>, slots: List<Slot>, placement: Placement }
 
@@ -52,7 +55,7 @@ pub fn Figure.new(take plot: Plot) -> Figure {
   })
 
   placed = placement.place(plot, story, half_widths)
-  slots = timeline.slots_of(plot, story, placed.tier_counts(story.stages.size))
+  slots = timeline.slots_of(plot, story, placed.tier_counts)
   Figure { plot, stages: story.stages, slots, placement: placed }
 }
 
@@ -61,11 +64,14 @@ pub fn Figure.width(self) -> Int { @placement.width }
 pub fn Figure.stage_count(self) -> Int { @stages.size }
 
 pub fn Figure.slots_needed(self) -> List<Slot> {
-  originals = @plot.lineage.municipalities.filter(municipality => municipality.is_original)
-  turns = @placement.bends.flat_map(
-    bend => bend.moves.map(move => @slots[bend.stage].lower_by(move.tier))
-  )
-  @slots + turns + originals.map(original => Slot { date: original.founded, phase: :founding })
+  var needed = @plot.lineage.municipalities
+    .filter(municipality => municipality.is_original)
+    .map(original => Slot { date: original.founded, phase: :founding })
+  for number, first in @slots {
+    for tier in 0..@placement.tier_counts[number] { needed.push(first.lower_by(tier)) }
+  }
+
+  needed
 }
 
 // The viewer chooses the font, so this is a generous guess for bold Helvetica of 12 pixels.
@@ -92,26 +98,11 @@ pub fn Figure.shapes(self, rows: Timeline, query: Query? = none) -> Shapes {
   }
 
   var shapes = Shapes {}
-  @add_lines(edit shapes, rows, marks)
-
-  // Where each line is, as the stages go by.
-  var x_of = List.filled(@plot.enclosures.size, 0)
-  var starting = List.filled(@stages.size, List<(Line, Int)>())
-  for track in @placement.tracks {
-    line = track.line else continue
-    if track.top is some(top) { starting[top].push((line, track.x)) } else { x_of[line] = track.x }
-  }
-
-  for number, stage in @stages {
-    for (line, x) in starting[number] { x_of[line] = x }
-    y = rows.levels[@slots[number]]
-    match stage.kind {
-      :event(at) => @add_event(edit shapes, at, x_of, y, marks)
-      :earlier_date | :later_date => @add_compared_names(edit shapes, stage.date, x_of, y)
-      :crossing(_) => {}
-    }
-  }
-
+  runs = @placement.tracks.filter_map(track => @run_along(rows, track))
+  for run in runs { shapes.add_stretches(run, marks) }
+  @add_bends(edit shapes, rows, marks)
+  @add_foundings(edit shapes, rows, runs)
+  @add_rows(edit shapes, rows, marks)
   @add_frames(edit shapes, rows)
   shapes
 }
@@ -144,67 +135,117 @@ fn Figure.level(self, rows: Timeline, stage: Size, tier: Int) -> Int {
   rows.levels[@slots[stage].lower_by(tier)]
 }
 
-fn Figure.add_lines(self, edit shapes: Shapes, rows: Timeline, marks: Marks) {
-  // In a crossing, the tiers on which each line leaves its old track and reaches its new one.
-  var leaves = Map<TrackId, Int>(), arrives = Map<TrackId, Int>()
-  for bend in @placement.bends {
-    if bend.moves.is_empty() or @stages[bend.stage].kind is not :crossing(_) { continue }
-    leaves[bend.from] = bend.moves[0].tier
-    arrives[bend.to] = bend.moves[bend.moves.size - 1].tier
+// The part of a track that's drawn. A fence has none, and nor has a place that's empty throughout.
+fn Figure.run_along(self, rows: Timeline, track: Track) -> Run? {
+  line = try track.line
+  founded = @first_level(rows, line)
+  top = if track.top is some(start) {
+    bent_in = @level(rows, start.stage, start.tier) - bend_end
+    max(bent_in, founded else bent_in)
+  } else {
+    founded else panic("any other line begins with a bend")
   }
 
-  for id, track in @placement.tracks {
-    line = track.line else continue
-    bottom = track.bottom.map(stage => @level(rows, stage, leaves.get(id) else 0) - bend_start)
-      else rows.bottom
-    bent_in = track.top.map(stage => @level(rows, stage, arrives.get(id) else 0) - bend_end)
-    if @first_level(rows, line) is some(founded) and not (bent_in is some(top) and top > founded) {
-      if bottom < founded { continue }
-      shapes.add_stretches(line, track.x, founded, bottom, marks)
-
-      newcomer = @plot.lineage.municipalities[line]
-      at = Point { x: track.x, y: founded }
-      name = newcomer.names[0].text
-      remark = register.with_note("{newcomer.founded} found {name}", newcomer.note)
-      if @plot.is_shown_below(line, newcomer.founded, name) {
-        shapes.dots.push(Dot { at, remark })
-      } else {
-        shapes.labels.push(Label { at, name, is_compared: false, remark })
-      }
-    } else {
-      top = bent_in else panic("any other track begins with a bend")
-      shapes.add_stretches(line, track.x, top, bottom, marks)
-    }
-  }
-
-  for bend in @placement.bends { @add_bend(edit shapes, rows, bend, marks) }
+  bottom = track.bottom.map(end => @level(rows, end.stage, end.tier) - bend_start) else rows.bottom
+  if bottom < top { none } else { Run { line, x: track.x, top, bottom } }
 }
 
-fn Figure.add_bend(self, edit shapes: Shapes, rows: Timeline, bend: Bend, marks: Marks) {
-  (from, to) = (@placement.tracks[bend.from], @placement.tracks[bend.to])
-  (some(giver), some(taker)) = (from.line, to.line) else panic("a fence never bends")
-  for at, move in bend.moves {
-    y = @level(rows, bend.stage, move.tier)
-    if at > 0 {
-      stepped_aside = @level(rows, bend.stage, bend.moves[at - 1].tier) - bend_end
-      shapes.add_stretches(giver, move.from, stepped_aside, y - bend_start, marks)
-    }
-
-    shapes.curves.push(Curve {
-      from: Point { x: move.from, y: y - bend_start },
-      to: Point { x: move.to, y: y - bend_end },
-      is_crossing: @stages[bend.stage].kind is :crossing(_),
-      mark: marks.between(giver, y - bend_start, taker, y - bend_end),
+// Cuts a run wherever its mark changes.
+fn Shapes.add_stretches(edit self, run: Run, marks: Marks) {
+  var top = run.top
+  for bottom in marks.cuts(run.line, run.top, run.bottom) + [run.bottom] {
+    @stretches.push(Stretch {
+      line: run.line,
+      x: run.x,
+      top,
+      bottom,
+      mark: marks.below(run.line, top),
     })
+
+    top = bottom
   }
 }
 
-// Cuts a straight run wherever its mark changes.
-fn Shapes.add_stretches(edit self, line: Line, x: Int, start: Int, end: Int, marks: Marks) {
-  var top = start
-  for bottom in marks.cuts(line, start, end) + [end] {
-    @stretches.push(Stretch { line, x, top, bottom, mark: marks.below(line, top) })
-    top = bottom
+fn Figure.add_bends(self, edit shapes: Shapes, rows: Timeline, marks: Marks) {
+  for bend in @placement.bends {
+    match bend {
+      :branch(link) => shapes.curves.push(@branch(rows, link, marks))
+      :crossing(link, moves) => @add_crossing(edit shapes, rows, link, moves, marks)
+    }
+  }
+}
+
+fn Figure.branch(self, rows: Timeline, link: Link, marks: Marks) -> Curve {
+  y = rows.levels[@slots[link.stage]]
+  from = Point { x: @placement.tracks[link.from].x, y: y - bend_start }
+  to = Point { x: @placement.tracks[link.to].x, y: y - bend_end }
+  mark = marks.between(@placement.line_of(link.from), from.y, @placement.line_of(link.to), to.y)
+  Curve { from, to, is_crossing: false, mark }
+}
+
+// A line that has stepped aside runs straight down until its next turn.
+fn Figure.add_crossing(
+  self,
+  edit shapes: Shapes,
+  rows: Timeline,
+  link: Link,
+  moves: [Move],
+  marks: Marks,
+) {
+  line = @placement.line_of(link.from)
+  var waiting_since: Int? = none
+  for move in moves {
+    y = @level(rows, link.stage, move.tier)
+    (from, to) = (Point { x: move.from, y: y - bend_start }, Point { x: move.to, y: y - bend_end })
+    if waiting_since is some(top) {
+      shapes.add_stretches(Run { line, x: from.x, top, bottom: from.y }, marks)
+    }
+
+    mark = marks.between(line, from.y, line, to.y)
+    shapes.curves.push(Curve { from, to, is_crossing: true, mark })
+    waiting_since = to.y
+  }
+}
+
+// Puts a name or a dot at the top of each line that begins with a `found`.
+fn Figure.add_foundings(self, edit shapes: Shapes, rows: Timeline, runs: [Run]) {
+  for run in runs {
+    if @first_level(rows, run.line) != run.top { continue }
+
+    original = @plot.lineage.municipalities[run.line]
+    at = Point { x: run.x, y: run.top }
+    name = original.names[0].text
+    remark = register.with_note("{original.founded} found {name}", original.note)
+    if @plot.is_shown_below(run.line, original.founded, name) {
+      shapes.dots.push(Dot { at, remark })
+    } else {
+      shapes.labels.push(Label { at, name, is_compared: false, remark })
+    }
+  }
+}
+
+// Adds each event's dots, names or arrow, and the names on the compared dates.
+fn Figure.add_rows(self, edit shapes: Shapes, rows: Timeline, marks: Marks) {
+  // Where each line is, as the stages go by.
+  var x_of = List.filled(@plot.enclosures.size, 0)
+  var starting = List.filled(@stages.size, List<(Line, Int)>())
+  for track in @placement.tracks {
+    line = track.line else continue
+    if track.top is some(top) {
+      starting[top.stage].push((line, track.x))
+    } else {
+      x_of[line] = track.x
+    }
+  }
+
+  for number, stage in @stages {
+    for (line, x) in starting[number] { x_of[line] = x }
+    y = rows.levels[@slots[number]]
+    match stage.kind {
+      :event(at) => @add_event(edit shapes, at, x_of, y, marks)
+      :earlier_date | :later_date => @add_compared_names(edit shapes, stage.date, x_of, y)
+      :crossing(_) => {}
+    }
   }
 }
 

@@ -11,26 +11,40 @@ pub const fence_width = 16
 // A position in `Placement.tracks`.
 pub type TrackId = Size
 
-// A track is there from just after the stage `top` until the stage `bottom`. Without those, it
-// reaches the start or the end. One that has no line is a fence, which keeps two brackets apart.
+// The tiers count from the stage's first. Only a crossing has more than one.
+pub data StageTier { stage: Size, tier: Int = 0 }
+
+// A track is there from just after `top` until `bottom`. Without those, it reaches the start or the
+// end. One that has no line is a fence, which keeps two brackets apart.
 pub data Track {
   line: Line?,
   half_width: Int,
-  top: Size?,
-  bottom: Size? = none,
+  top: StageTier?,
+  bottom: StageTier? = none,
   x: Int = 0,
   is_in_period: Bool = false,
 }
 
-// In this stage, a line leaves one track for another. It makes no moves if it isn't yet founded.
-pub data Bend { stage: Size, from: TrackId, to: TrackId, moves: List<Move> = [] }
+// In this stage, one track leads to another. That includes the empty place of a municipality that
+// isn't yet founded.
+pub data Link { stage: Size, from: TrackId, to: TrackId }
 
-pub data Placement { tracks: List<Track> = [], bends: List<Bend> = [], width: Int = 0 }
+// A link that's drawn. A junction's branches all bend at once, but lines that cross take turns.
+pub type Bend = branch(Link) | crossing(Link, List<Move>)
+
+pub data Placement {
+  tracks: List<Track> = [],
+  bends: List<Bend> = [],
+  // How many tiers each stage takes.
+  tier_counts: List<Int> = [],
+  width: Int = 0,
+}
 
 // The state of a walk down the stages. Each pair in `neighbors` has to stay in that order.
 type Walk {
   placement: Placement = Placement {},
   order: List<TrackId> = [],
+  links: List<Link> = [],
   neighbors: List<(Int, Int)> = [],
   is_in_period: Bool = false,
   fences: Map<(Enclosure, Enclosure), TrackId> = Map(),
@@ -63,18 +77,18 @@ pub fn place(plot: Plot, story: Storyline, half_widths: [Int]) -> Placement {
   }
 
   var placement = take walk.placement
-  placement.spread(walk.neighbors)
-  placement.route(plot, story)
+  placement.spread(walk.links, walk.neighbors)
+  placement.route(plot, story, walk.links)
   placement
 }
 
-fn Walk.add_track(edit self, line: Line?, half_width: Int, top: Size?) -> TrackId {
+fn Walk.add_track(edit self, line: Line?, half_width: Int, top: StageTier?) -> TrackId {
   @placement.tracks.push(Track { line, half_width, top })
   @placement.tracks.size - 1
 }
 
-fn Walk.add_bend(edit self, stage: Size, from: TrackId, to: TrackId) {
-  if from != to { @placement.bends.push(Bend { stage, from, to }) }
+fn Walk.add_link(edit self, stage: Size, from: TrackId, to: TrackId) {
+  if from != to { @links.push(Link { stage, from, to }) }
 }
 
 fn Walk.follow(edit self, number: Size, stage: Stage, half_widths: [Int]) {
@@ -87,19 +101,21 @@ fn Walk.follow(edit self, number: Size, stage: Stage, half_widths: [Int]) {
     if straight.has(line) {
       below.push(track_of[line])
     } else {
-      below.push(@add_track(line, half_widths[line], number))
+      below.push(@add_track(line, half_widths[line], StageTier { stage: number }))
     }
   }
 
   for at, line in stage.above {
-    if not straight.has(line) { @placement.tracks[above[at]].bottom = number }
+    if not straight.has(line) {
+      @placement.tracks[above[at]].bottom = StageTier { stage: number }
+    }
   }
 
   for at, to in below {
     if stage.kind is :crossing(_) {
-      @add_bend(number, track_of[stage.below[at]], to)
+      @add_link(number, track_of[stage.below[at]], to)
     } else {
-      for from in above { @add_bend(number, from, to) }
+      for from in above { @add_link(number, from, to) }
     }
   }
 
@@ -174,13 +190,13 @@ fn Walk.fence_between(edit self, plot: Plot, left: TrackId, right: TrackId) -> T
 }
 
 // Gives every track its x, in as little width as the neighbors allow.
-fn Placement.spread(edit self, neighbors: [(Int, Int)]) {
+fn Placement.spread(edit self, links: [Link], neighbors: [(Int, Int)]) {
   // A track is drawn toward those that it comes from, and a first track toward any that it meets.
   var pulls = List.filled(@tracks.size, List<Size>())
-  for bend in @bends {
-    top = @tracks[bend.to].top
-    if top is none or top == bend.stage { pulls[bend.to].push(bend.from) }
-    if @tracks[bend.from].top is none { pulls[bend.from].push(bend.to) }
+  for link in links {
+    top = @tracks[link.to].top
+    if top is none or top?.stage == link.stage { pulls[link.to].push(link.from) }
+    if @tracks[link.from].top is none { pulls[link.from].push(link.to) }
   }
 
   room = Spacing(@tracks.map(track => track.half_width), neighbors)
@@ -188,37 +204,39 @@ fn Placement.spread(edit self, neighbors: [(Int, Int)]) {
   @width = room.width
 }
 
-// Gives each bend its moves. A junction's branches all bend at once.
-fn Placement.route(edit self, plot: Plot, story: Storyline) {
-  var crossings = Map<Size, List<(Size, Move)>>()
-  for at, edit bend in @bends {
-    (from, to, stage) = (@tracks[bend.from], @tracks[bend.to], story.stages[bend.stage])
-    line = from.line else panic("a fence never bends")
-    if stage.date < plot.lineage.municipalities[line].founded { continue }
-
-    move = Move { from: from.x, to: to.x }
+// Turns the links, which are in the order of their stages, into bends.
+fn Placement.route(edit self, plot: Plot, story: Storyline, links: [Link]) {
+  @tier_counts = List.filled(story.stages.size, 1)
+  for together in links.chunks_by(link => link.stage) {
+    stage = story.stages[together[0].stage]
     if stage.kind is :crossing(_) {
-      crossings.get_or_insert(bend.stage, []).push((at, move))
+      // An empty place isn't drawn, so it needs no turn.
+      founded = together.filter(
+        link => plot.lineage.municipalities[@line_of(link.from)].founded <= stage.date
+      )
+      @add_crossing(founded)
     } else {
-      bend.moves = [move]
-    }
-  }
-
-  for _, wanted in crossings {
-    for at, moves in crossing.take_turns(wanted.map(((_, move)) => move)) {
-      @bends[wanted[at].0].moves = moves
+      for link in together { @bends.push(:branch(link)) }
     }
   }
 }
 
-// How many tiers each stage's bends take, which is one unless lines take turns.
-pub fn Placement.tier_counts(self, stage_count: Size) -> List<Int> {
-  var counts = List.filled(stage_count, 1)
-  for bend in @bends {
-    for move in bend.moves { counts[bend.stage] = max(counts[bend.stage], move.tier + 1) }
+// Each line stays on its old track until its first move, and reaches the new one with its last.
+fn Placement.add_crossing(edit self, links: [Link]) {
+  wanted = links.map(link => Move { from: @tracks[link.from].x, to: @tracks[link.to].x })
+  for at, moves in crossing.take_turns(wanted) {
+    link = links[at]
+    (stage, last_tier) = (link.stage, moves[moves.size - 1].tier)
+    @tracks[link.from].bottom = StageTier { stage, tier: moves[0].tier }
+    @tracks[link.to].top = StageTier { stage, tier: last_tier }
+    @tier_counts[stage] = max(@tier_counts[stage], last_tier + 1)
+    @bends.push(:crossing(link, moves))
   }
+}
 
-  counts
+// The line on a track at either end of a link.
+pub fn Placement.line_of(self, track: TrackId) -> Line {
+  @tracks[track].line else panic("a fence has no links")
 }
 
 // The left and right edges of each bracket, by its number.

@@ -4,7 +4,8 @@ import ./samples { EventCount, Year }
 
 // Whether the track is there just after this stage.
 fn Track.is_below(self, stage: Size) -> Bool {
-  not (@top is some(top) and stage < top) and not (@bottom is some(bottom) and bottom <= stage)
+  not (@top is some(top) and stage < top.stage)
+    and not (@bottom is some(bottom) and bottom.stage <= stage)
 }
 
 fn positions(text: Str) -> List<Int> {
