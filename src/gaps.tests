@@ -23,7 +23,7 @@ pub fn Ribbon.new(line: Element, width: F64, edge_width: F64) -> Ribbon {
 }
 
 // The ribbons are in the order of their painting. A junction's branches are meant to run together,
-// so they're left to tracing.tests, which expects them to touch no other change or line.
+// so they're left to inspection.tests, which expects them to touch no other change or line.
 pub fn expect_followable(painted: [Ribbon], names: [Area]) {
   ribbons = painted.filter(ribbon => ribbon.from.x == ribbon.to.x or ribbon.edge_width > 0.0)
   for at, ribbon in ribbons {

@@ -4,7 +4,7 @@ import ./model
 import ./paint
 import ./plots
 import ./samples { Change, EventCount, new_year }
-import ./tracing
+import ./inspection
 import ./viewer { Area, Band, Page }
 
 test "each figure is on one shelf, and only a wide one makes a shelf wider" (
@@ -111,7 +111,7 @@ fn checked_page(changes: [Change], period: Period, query: Query? = none) -> Page
   trails = query.map(
     traced => canton.trails(traced.name, period.earlier, period.later, traced.direction is :back)
   )
-  tracing.expect_shows(page, canton, period.earlier, period.later, trails else [])
+  inspection.expect_shows(page, canton, period.earlier, period.later, trails else [])
   page
 }
 

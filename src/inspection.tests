@@ -8,7 +8,7 @@ import ./viewer { Area, Band, Bracket, Drawing, Ink, Mark, Page, Point, Stroke, 
 data Thread { strokes: List<Stroke>, marks: List<Mark> }
 
 // A drawing whose threads have each been recognized as one of the model's places.
-data Tracing {
+data Inspection {
   canton: read Canton,
   band: read Band,
   drawing: read Drawing,
@@ -28,23 +28,29 @@ pub fn expect_shows(page: Page, canton: Canton, earlier: Date, later: Date, trai
   var lineages = List<List<Size>>(), numbers = List<Int>()
   for band in page.bands {
     for drawing in band.drawings {
-      tracing = Tracing { canton, band, drawing, threads: recognize(canton, threads_of(drawing)) }
-      for id, _ in tracing.threads {
-        tracing.expect_span(id)
-        tracing.expect_marks(id, [earlier, later])
+      inspection = Inspection {
+        canton,
+        band,
+        drawing,
+        threads: recognize(canton, threads_of(drawing)),
       }
 
-      tracing.expect_changes()
-      tracing.expect_tiers()
-      tracing.expect_inks(walks)
+      for id, _ in inspection.threads {
+        inspection.expect_span(id)
+        inspection.expect_marks(id, [earlier, later])
+      }
+
+      inspection.expect_changes()
+      inspection.expect_tiers()
+      inspection.expect_inks(walks)
       for bracket in drawing.brackets {
         members = brackets[bracket.number - 1]
-        tracing.expect_enclosed(bracket, members)
+        inspection.expect_enclosed(bracket, members)
         expect bracket.is_dashed == not canton.newcomers(members, earlier, later).is_empty()
         numbers.push(bracket.number)
       }
 
-      lineages.push(tracing.threads.keys().sorted())
+      lineages.push(inspection.threads.keys().sorted())
     }
   }
 
@@ -115,7 +121,7 @@ fn first_remark(place: Place) -> Text {
 }
 
 // The height of a change's arrow, or of its dots and names.
-fn Tracing.level_of(self, step: Step) -> Int {
+fn Inspection.level_of(self, step: Step) -> Int {
   remark = step.change.written()
   if @drawing.arrows.first_where(arrow => arrow.remark == remark) is some(arrow) {
     return arrow.from.y
@@ -126,12 +132,12 @@ fn Tracing.level_of(self, step: Step) -> Int {
   level
 }
 
-fn Tracing.next_level(self, y: Int) -> Int? {
+fn Inspection.next_level(self, y: Int) -> Int? {
   @band.rows.first_where(row => y <= row.span.top)?.span.top
 }
 
 // Rule 2. The line reaches no row before its founding's, and stops just short of its end's.
-fn Tracing.expect_span(self, id: Size) {
+fn Inspection.expect_span(self, id: Size) {
   thread = @threads[id]
   expect @next_level(thread.strokes[0].from.y) == thread.marks[0].at.y
 
@@ -146,7 +152,7 @@ fn Tracing.expect_span(self, id: Size) {
 }
 
 // The line has a mark for each change that it comes out of, in order, and for each compared date.
-fn Tracing.expect_marks(self, id: Size, dates: [Date]) {
+fn Inspection.expect_marks(self, id: Size, dates: [Date]) {
   place = @canton.places[id]
   marks = @threads[id].marks
   expect marks.filter(mark => mark.is_compared).map(mark => (mark.name, mark.remark))
@@ -172,7 +178,7 @@ fn Tracing.expect_marks(self, id: Size, dates: [Date]) {
 }
 
 // The junctions and the arrows link each change's parties, and no others.
-fn Tracing.expect_changes(self) {
+fn Inspection.expect_changes(self) {
   steps = @canton.steps.filter(step => step.from.any(id => @threads.has(id)))
   transfers = steps.filter(step => step.change.verb == "transfer")
   expect @drawing.arrows.size == transfers.size
@@ -192,7 +198,7 @@ fn Tracing.expect_changes(self) {
   expect @drawing.strokes.count(stroke => stroke.kind is :junction) == junction_count
 }
 
-fn Tracing.expect_arrow(self, step: Step) {
+fn Inspection.expect_arrow(self, step: Step) {
   remark = step.change.written()
   arrow = @drawing.arrows.first_where(arrow => arrow.remark == remark)
     else panic("a transfer has an arrow")
@@ -209,7 +215,7 @@ fn Tracing.expect_arrow(self, step: Step) {
 }
 
 // The junction strokes that lead into the change's own marks, which may have others beside them.
-fn Tracing.branches_of(self, step: Step) -> List<Stroke> {
+fn Inspection.branches_of(self, step: Step) -> List<Stroke> {
   level = @level_of(step)
   @drawing.strokes.filter(
     stroke => stroke.kind is :junction
@@ -219,7 +225,7 @@ fn Tracing.branches_of(self, step: Step) -> List<Stroke> {
 }
 
 // Returns how many strokes the change is drawn with.
-fn Tracing.expect_junctions(self, step: Step) -> Int {
+fn Inspection.expect_junctions(self, step: Step) -> Int {
   drawn = @branches_of(step)
   (top, bottom) = (drawn[0].from.y, drawn[0].to.y)
 
@@ -242,7 +248,7 @@ fn Tracing.expect_junctions(self, step: Step) -> Int {
 
 // A municipality's changes go down the page in their order, and a change is level with its date
 // unless that forbids it, or its arrow would be hidden there.
-fn Tracing.expect_tiers(self) {
+fn Inspection.expect_tiers(self) {
   steps = @canton.steps.filter(step => step.from.any(id => @threads.has(id)))
   levels = steps.map(step => @level_of(step))
   for at, step in steps {
@@ -267,7 +273,7 @@ fn Tracing.expect_tiers(self) {
 
 // Rule 2. Whether the transfer's arrow, at this height, would run behind a name or along another
 // arrow. So it would if a party's line weren't there.
-fn Tracing.is_hidden_at(self, step: Step, y: Int) -> Bool {
+fn Inspection.is_hidden_at(self, step: Step, y: Int) -> Bool {
   ends = (step.from + step.to).filter_map(id => @threads[id].x_at(y)).sorted()
   [left, right] = ends else return true
   inside = Area { left: left + 1, top: y, right: right - 1, bottom: y }
@@ -278,7 +284,7 @@ fn Tracing.is_hidden_at(self, step: Step, y: Int) -> Bool {
     )
 }
 
-fn Tracing.places_touching(self, area: Area) -> List<Size> {
+fn Inspection.places_touching(self, area: Area) -> List<Size> {
   @threads.keys()
     .filter(id => @threads[id].strokes.any(stroke => stroke.area().touches(area)))
     .sorted()
@@ -286,7 +292,7 @@ fn Tracing.places_touching(self, area: Area) -> List<Size> {
 
 // Rules 4 and 6. The bracket runs from one compared row to the other around just its own members,
 // and nothing crosses its sides.
-fn Tracing.expect_enclosed(self, bracket: Bracket, members: [Size]) {
+fn Inspection.expect_enclosed(self, bracket: Bracket, members: [Size]) {
   area = bracket.area
   rows = @band.rows.filter(row => row.span.touches(area))
   expect rows.size >= 2 and rows[0].is_compared and rows[rows.size - 1].is_compared
@@ -300,7 +306,7 @@ fn Tracing.expect_enclosed(self, bracket: Bracket, members: [Size]) {
 }
 
 // Rule 11. With no walks, nothing may be marked.
-fn Tracing.expect_inks(self, walks: [Walk]) {
+fn Inspection.expect_inks(self, walks: [Walk]) {
   own_walks = walks.filter(walk => @threads.has(walk.trail.village))
   if own_walks.is_empty() {
     expect @drawing.strokes.all(stroke => stroke.ink is :plain)
@@ -330,7 +336,7 @@ fn ink_of(land: Land, id: Size) -> Ink {
 fn strongest(inks: [Ink]) -> Ink { inks.max_by(ink => Int(ink)) else :plain }
 
 // A branch is marked as the party is that the walk enters it from.
-fn Tracing.expect_branch_inks(self, step: Step, walks: [Walk]) {
+fn Inspection.expect_branch_inks(self, step: Step, walks: [Walk]) {
   for branch in @branches_of(step) {
     giver = step.from.first_where(id => @threads[id].x_at(branch.from.y) == branch.from.x)
       else panic("a branch has a giver")
@@ -345,7 +351,7 @@ fn Tracing.expect_branch_inks(self, step: Step, walks: [Walk]) {
 
 // Looks at the line just below each row, clear of any name there, and expects its ink to change
 // nowhere else. `levels` has the height of each change, by its line in the register.
-fn Tracing.expect_line_inks(self, id: Size, walks: [Walk], levels: Map<Int, Int>) {
+fn Inspection.expect_line_inks(self, id: Size, walks: [Walk], levels: Map<Int, Int>) {
   strokes = @threads[id].strokes
   later_row = @band.rows.last_where(row => row.is_compared)
   var inks = List<Ink>(), first_y: Int? = none
@@ -370,7 +376,7 @@ fn Tracing.expect_line_inks(self, id: Size, walks: [Walk], levels: Map<Int, Int>
 
 // Whether this height on the line is after its first date's changes, and before any that come after
 // its second date. A line that had no change on the first date begins at that date's compared row.
-fn Tracing.is_under_way(self, trail: Trail, id: Size, y: Int, levels: Map<Int, Int>) -> Bool {
+fn Inspection.is_under_way(self, trail: Trail, id: Size, y: Int, levels: Map<Int, Int>) -> Bool {
   if @canton.steps.any(
     step => trail.second < step.change.date and levels.get(step.line) is some(level) and level < y
   ) {
