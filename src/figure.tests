@@ -93,7 +93,7 @@ test "an arrow points from the giver to the taker" {
   )
 }
 
-test "only a bracket that gains land from no municipality is marked" {
+test "only a bracket that gains land from no municipality is dashed" {
   text = "1850-01-01 found A\n1860-01-01 found B\n1880-01-01 merge A + B -> A"
   (shapes, _) = drawn(plots.of(text, 1850, 1870)[0])
   expect shapes.frames.sorted_by(frame => frame.bracket).map(frame => frame.has_newcomer)

@@ -139,7 +139,7 @@ pub fn by_date(entries: [Entry]) -> List<Entry> {
 pub fn replay(entries: [Entry]) -> History {
   require not entries.is_empty()
 
-  // The register is accepted if each entry is possible when its turn comes, and is otherwise
+  // The register is accepted if each entry is possible after those before it, and is otherwise
   // refused.
   claim succeeds == are_possible(by_date(entries))
 

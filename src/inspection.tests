@@ -2,10 +2,10 @@
 // model. Nothing here calls the program.
 import time { Date }
 import ./model { Canton, Land, Place, Step, Trail }
-import ./viewer { Area, Band, Bracket, Drawing, Ink, Mark, Page, Point, Stroke, area_around }
+import ./viewer { Area, Band, Bracket, Drawing, Mark, Node, Page, Point, Stroke, area_around }
 
-// One unbroken line from top to bottom, and the marks along it.
-data Thread { strokes: List<Stroke>, marks: List<Mark> }
+// One unbroken line from top to bottom, and the nodes along it.
+data Thread { strokes: List<Stroke>, nodes: List<Node> }
 
 // A drawing whose threads have each been recognized as one of the model's places.
 data Inspection {
@@ -37,12 +37,12 @@ pub fn expect_shows(page: Page, canton: Canton, earlier: Date, later: Date, trai
 
       for id, _ in inspection.threads {
         inspection.expect_span(id)
-        inspection.expect_marks(id, [earlier, later])
+        inspection.expect_nodes(id, [earlier, later])
       }
 
       inspection.expect_changes()
       inspection.expect_tiers()
-      inspection.expect_inks(walks)
+      inspection.expect_marks(walks)
       for bracket in drawing.brackets {
         members = brackets[bracket.number - 1]
         inspection.expect_enclosed(bracket, members)
@@ -65,14 +65,14 @@ fn threads_of(drawing: Drawing) -> List<Thread> {
     if edit threads.first_where(thread => thread.end() == stroke.from) is some(thread) {
       thread.strokes.push(stroke)
     } else {
-      threads.push(Thread { strokes: [stroke], marks: [] })
+      threads.push(Thread { strokes: [stroke], nodes: [] })
     }
   }
 
-  for mark in drawing.marks.sorted_by(mark => mark.at.y) {
-    edit thread = threads.first_where(thread => thread.x_at(mark.at.y) == mark.at.x)
-      else panic("a mark lies on a line")
-    thread.marks.push(mark)
+  for node in drawing.nodes.sorted_by(node => node.at.y) {
+    edit thread = threads.first_where(thread => thread.x_at(node.at.y) == node.at.x)
+      else panic("a node lies on a line")
+    thread.nodes.push(node)
   }
 
   threads
@@ -96,9 +96,9 @@ fn Thread.point_at(self, y: Int) -> Point {
 fn recognize(canton: Canton, threads: [Thread]) -> Map<Size, Thread> {
   var known = Map<Size, Thread>()
   for thread in threads {
-    first = thread.marks.first() else panic("a line begins with a mark")
+    first = thread.nodes.first() else panic("a line begins with a node")
     named = if first.name is none {
-      thread.marks.filter(mark => mark.is_compared)[0]
+      thread.nodes.filter(node => node.is_compared)[0]
     } else {
       first
     }
@@ -127,8 +127,8 @@ fn Inspection.level_of(self, step: Step) -> Int {
     return arrow.from.y
   }
 
-  levels = Set.of(@drawing.marks.filter(mark => mark.remark == remark).map(mark => mark.at.y))
-  [level] = levels.keys() else panic("a change is marked in one row")
+  levels = Set.of(@drawing.nodes.filter(node => node.remark == remark).map(node => node.at.y))
+  [level] = levels.keys() else panic("a change's nodes are in one row")
   level
 }
 
@@ -139,7 +139,7 @@ fn Inspection.next_level(self, y: Int) -> Int? {
 // Rule 2. The line reaches no row before its founding's, and stops just short of its end's.
 fn Inspection.expect_span(self, id: Size) {
   thread = @threads[id]
-  expect @next_level(thread.strokes[0].from.y) == thread.marks[0].at.y
+  expect @next_level(thread.strokes[0].from.y) == thread.nodes[0].at.y
 
   is_living = @canton.places[id].ended is none
   expect thread.strokes.any(stroke => stroke.kind is :onward) == is_living
@@ -151,17 +151,17 @@ fn Inspection.expect_span(self, id: Size) {
   }
 }
 
-// The line has a mark for each change that it comes out of, in order, and for each compared date.
-fn Inspection.expect_marks(self, id: Size, dates: [Date]) {
+// The line has a node for each change that it comes out of, in order, and for each compared date.
+fn Inspection.expect_nodes(self, id: Size, dates: [Date]) {
   place = @canton.places[id]
-  marks = @threads[id].marks
-  expect marks.filter(mark => mark.is_compared).map(mark => (mark.name, mark.remark))
+  nodes = @threads[id].nodes
+  expect nodes.filter(node => node.is_compared).map(node => (node.name, node.remark))
     == dates.filter_map(
       date => place.name_on(date).map(name => (some(copy name), "{name} on {date}"))
     )
 
   steps = @canton.steps.filter(step => step.to.has(id) and step.change.verb != "transfer")
-  changes = marks.filter(mark => not mark.is_compared)
+  changes = nodes.filter(node => not node.is_compared)
   expect changes.size == steps.size
   for at, step in steps {
     expect changes[at].remark == if at == 0 { first_remark(place) } else { step.change.written() }
@@ -214,7 +214,7 @@ fn Inspection.expect_arrow(self, step: Step) {
   expect (arrow.tip.x - @threads[step.to[0]].point_at(arrow.tip.y).x).abs() <= 2
 }
 
-// The junction strokes that lead into the change's own marks, which may have others beside them.
+// The junction strokes that lead into the change's own nodes, which may have others beside them.
 fn Inspection.branches_of(self, step: Step) -> List<Stroke> {
   level = @level_of(step)
   @drawing.strokes.filter(
@@ -238,7 +238,7 @@ fn Inspection.expect_junctions(self, step: Step) -> Int {
   }
 
   expect drawn.size == expected.size
-    and Set.of(drawn.map(stroke => Stroke { ..stroke, ink: :plain })) == Set.of(expected)
+    and Set.of(drawn.map(stroke => Stroke { ..stroke, mark: :plain })) == Set.of(expected)
 
   // Rule 5. No other line lies between the partners.
   between = area_around(step.from.map(partner => @threads[partner].point_at(top)))
@@ -277,7 +277,7 @@ fn Inspection.is_hidden_at(self, step: Step, y: Int) -> Bool {
   ends = (step.from + step.to).filter_map(id => @threads[id].x_at(y)).sorted()
   [left, right] = ends else return true
   inside = Area { left: left + 1, top: y, right: right - 1, bottom: y }
-  @drawing.marks.any(mark => mark.name is not none and mark.area.touches(inside))
+  @drawing.nodes.any(node => node.name is not none and node.area.touches(inside))
     or @drawing.arrows.any(
       other => other.remark != step.change.written()
         and area_around([other.from, other.tip]).touches(inside)
@@ -297,7 +297,7 @@ fn Inspection.expect_enclosed(self, bracket: Bracket, members: [Size]) {
   rows = @band.rows.filter(row => row.span.touches(area))
   expect rows.size >= 2 and rows[0].is_compared and rows[rows.size - 1].is_compared
   expect @places_touching(area) == members
-  expect @drawing.marks.all(mark => area.encloses(mark.area) or not area.touches(mark.area))
+  expect @drawing.nodes.all(node => area.encloses(node.area) or not area.touches(node.area))
 
   for side in [Area { ..area, right: area.left }, Area { ..area, left: area.right }] {
     expect not @drawing.strokes.any(stroke => stroke.area().touches(side))
@@ -306,10 +306,10 @@ fn Inspection.expect_enclosed(self, bracket: Bracket, members: [Size]) {
 }
 
 // Rule 11. With no walks, nothing may be marked.
-fn Inspection.expect_inks(self, walks: [Walk]) {
+fn Inspection.expect_marks(self, walks: [Walk]) {
   own_walks = walks.filter(walk => @threads.has(walk.trail.village))
   if own_walks.is_empty() {
-    expect @drawing.strokes.all(stroke => stroke.ink is :plain)
+    expect @drawing.strokes.all(stroke => stroke.mark is :plain)
     expect not @drawing.arrows.any(arrow => arrow.is_followed)
     return
   }
@@ -322,56 +322,56 @@ fn Inspection.expect_inks(self, walks: [Walk]) {
       expect arrow.is_followed
         == own_walks.any(walk => walk.followed.any(((one, _)) => one.line == step.line))
     } else {
-      @expect_branch_inks(step, own_walks)
+      @expect_branch_marks(step, own_walks)
     }
   }
 
-  for id, _ in @threads { @expect_line_inks(id, own_walks, levels) }
+  for id, _ in @threads { @expect_line_marks(id, own_walks, levels) }
 }
 
-fn ink_of(land: Land, id: Size) -> Ink {
+fn mark_of(land: Land, id: Size) -> Mark {
   if (land.get(id) else return :plain) { :direct } else { :indirect }
 }
 
-fn strongest(inks: [Ink]) -> Ink { inks.max_by(ink => Int(ink)) else :plain }
+fn strongest(marks: [Mark]) -> Mark { marks.max_by(mark => Int(mark)) else :plain }
 
 // A branch is marked as the party is that the walk enters it from.
-fn Inspection.expect_branch_inks(self, step: Step, walks: [Walk]) {
+fn Inspection.expect_branch_marks(self, step: Step, walks: [Walk]) {
   for branch in @branches_of(step) {
     giver = step.from.first_where(id => @threads[id].x_at(branch.from.y) == branch.from.x)
       else panic("a branch has a giver")
     taker = step.to.first_where(id => @threads[id].x_at(branch.to.y) == branch.to.x)
       else panic("a branch has a taker")
-    expect branch.ink == strongest(walks.filter_map(walk => {
+    expect branch.mark == strongest(walks.filter_map(walk => {
       (_, land) = try walk.followed.first_where(((one, _)) => one.line == step.line)
-      ink_of(land, if walk.trail.is_back { taker } else { giver })
+      mark_of(land, if walk.trail.is_back { taker } else { giver })
     }))
   }
 }
 
-// Looks at the line just below each row, clear of any name there, and expects its ink to change
+// Looks at the line just below each row, clear of any name there, and expects its mark to change
 // nowhere else. `levels` has the height of each change, by its line in the register.
-fn Inspection.expect_line_inks(self, id: Size, walks: [Walk], levels: Map<Int, Int>) {
+fn Inspection.expect_line_marks(self, id: Size, walks: [Walk], levels: Map<Int, Int>) {
   strokes = @threads[id].strokes
   later_row = @band.rows.last_where(row => row.is_compared)
-  var inks = List<Ink>(), first_y: Int? = none
+  var marks = List<Mark>(), first_y: Int? = none
   for row in @band.rows {
     y = row.span.top + 9
     stroke = strokes.first_where(stroke => stroke.from.y <= y < stroke.to.y) else continue
     is_over = later_row is some(last) and last.span.top < y
     expected = walks
       .filter(walk => not is_over and @is_under_way(walk.trail, id, y, levels))
-      .map(walk => walk.ink_at(id, y, levels))
-    expect stroke.ink == strongest(expected)
-    inks.push(stroke.ink)
+      .map(walk => walk.mark_at(id, y, levels))
+    expect stroke.mark == strongest(expected)
+    marks.push(stroke.mark)
     first_y = first_y else y
   }
 
   var drawn =
-    strokes.filter(stroke => first_y is some(y) and y < stroke.to.y).map(stroke => stroke.ink)
+    strokes.filter(stroke => first_y is some(y) and y < stroke.to.y).map(stroke => stroke.mark)
   drawn.dedup()
-  inks.dedup()
-  expect drawn == inks
+  marks.dedup()
+  expect drawn == marks
 }
 
 // Whether this height on the line is after its first date's changes, and before any that come after
@@ -394,10 +394,10 @@ fn Inspection.is_under_way(self, trail: Trail, id: Size, y: Int, levels: Map<Int
 }
 
 // Only a line's own changes are sure to go down the page in their order, and only they change its
-// ink.
-fn Walk.ink_at(self, id: Size, y: Int, levels: Map<Int, Int>) -> Ink {
+// mark.
+fn Walk.mark_at(self, id: Size, y: Int, levels: Map<Int, Int>) -> Mark {
   ahead = @followed.first_where(
     ((step, _)) => (step.from + step.to).has(id) and (levels[step.line] < y) == @trail.is_back
   )
-  ink_of(ahead?.1 else @last, id)
+  mark_of(ahead?.1 else @last, id)
 }

@@ -40,7 +40,7 @@ fn expect_axis_in_order(band: Band, period: Period) {
 // A change's remark begins with its date, and a compared name's ends with it.
 fn expect_on_own_row(band: Band, at: viewer.Point, remark: Str, is_compared: Bool) {
   [row] = band.rows.filter(row => row.span.touches(viewer.area_around([at])))
-    else panic("a mark lies on one row")
+    else panic("a node lies on one row")
   expect row.is_compared == is_compared
   expect if is_compared {
     remark.ends_with(" on {row.date}")
@@ -54,8 +54,8 @@ fn expect_on_own_row(band: Band, at: viewer.Point, remark: Str, is_compared: Boo
 fn expect_dates_once(band: Band) {
   var seen = List<(Int, Text)>()
   for drawing in band.drawings {
-    for mark in drawing.marks {
-      if not mark.is_compared { seen.push((mark.at.y, mark.remark)) }
+    for node in drawing.nodes {
+      if not node.is_compared { seen.push((node.at.y, node.remark)) }
     }
 
     for one in drawing.arrows { seen.push((one.from.y, one.remark)) }
@@ -89,10 +89,10 @@ fn expect_laid_out(page: Page, period: Period) {
     room = Area { left: band.rows[0].span.left, top: band.top, right: page.width, bottom }
     for drawing in band.drawings {
       expect room.encloses(drawing.area())
-      expect_apart(drawing.marks.map(mark => mark.area))
+      expect_apart(drawing.nodes.map(node => node.area))
       expect_apart(drawing.brackets.map(one => one.area))
-      for mark in drawing.marks {
-        expect_on_own_row(band, mark.at, mark.remark, mark.is_compared)
+      for node in drawing.nodes {
+        expect_on_own_row(band, node.at, node.remark, node.is_compared)
       }
 
       for one in drawing.arrows { expect_on_own_row(band, one.from, one.remark, false) }
@@ -210,7 +210,7 @@ test "lines with either mark cross each other and plain ones, and can still be f
   period = Period { earlier: new_year(1850), later: new_year(2000) }
   page = checked_page(changes, period, Query { name: "A", direction: :forward })
   crossings = page.bands[0].drawings[0].strokes.filter(stroke => stroke.kind is :crossing)
-  expect viewer.Ink.all.all(ink => crossings.any(stroke => stroke.ink == ink))
+  expect viewer.Mark.all.all(mark => crossings.any(stroke => stroke.mark == mark))
 }
 
 test "a wide merger and a wide division beside it don't run together" {

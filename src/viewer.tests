@@ -13,20 +13,20 @@ pub data Row { date: Date, is_compared: Bool, tier: Size, date_at: Point, span: 
 
 // `onward` is the dotted end of a line that's still going.
 pub type StrokeKind = straight | junction | crossing | onward
-pub data Stroke { kind: StrokeKind, from: Point, to: Point, ink: Ink = :plain }
+pub data Stroke { kind: StrokeKind, from: Point, to: Point, mark: Mark = :plain }
 
 // How a trace marks a stroke, from the weakest.
-pub type Ink = plain | indirect | direct
+pub type Mark = plain | indirect | direct
 
 // A name or, without one, a dot. `remark` is what pointing at it shows.
-pub data Mark { at: Point, area: Area, name: Text?, is_compared: Bool, remark: Text }
+pub data Node { at: Point, area: Area, name: Text?, is_compared: Bool, remark: Text }
 
 pub data Arrow { from: Point, tail: Point, tip: Point, remark: Text, is_followed: Bool }
 pub data Bracket { number: Int, area: Area, is_dashed: Bool }
 
 pub data Drawing {
   strokes: List<Stroke> = [],
-  marks: List<Mark> = [],
+  nodes: List<Node> = [],
   arrows: List<Arrow> = [],
   brackets: List<Bracket> = [],
 }
@@ -70,7 +70,7 @@ pub fn Stroke.area(self) -> Area { area_around([@from, @to]) }
 
 pub fn Drawing.area(self) -> Area {
   var points = @strokes.flat_map(stroke => stroke.area().corners())
-  for mark in @marks { points.extend(mark.area.corners()) }
+  for node in @nodes { points.extend(node.area.corners()) }
   for arrow in @arrows { points.extend([arrow.from, arrow.tip]) }
   for bracket in @brackets { points.extend(bracket.area.corners()) }
   area_around(points)
@@ -123,8 +123,8 @@ fn read_drawing(group: Element) -> Drawing {
     match element.role() {
       "path.edge" => {}
       "path.line" => drawing.strokes.push(read_stroke(element, pale_edges))
-      "circle.dot" => drawing.marks.push(read_dot(element))
-      "g.name" => drawing.marks.push(read_name(element))
+      "circle.dot" => drawing.nodes.push(read_dot(element))
+      "g.name" => drawing.nodes.push(read_name(element))
       "g.transfer" => drawing.arrows.push(read_arrow(element))
       "g.bracket" => drawing.brackets.push(read_bracket(element))
       else => panic("a lineage has an unknown element")
@@ -143,7 +143,7 @@ fn read_stroke(element: Element, pale_edges: [List<Point>]) -> Stroke {
     if pale_edges.has(points) { :crossing } else { :junction }
   }
 
-  stroke = Stroke { kind, from: points[0], to: points[points.size - 1], ink: read_ink(element) }
+  stroke = Stroke { kind, from: points[0], to: points[points.size - 1], mark: read_mark(element) }
   expect stroke.from.y < stroke.to.y and area_around(points) == stroke.area()
   stroke
 }
@@ -151,16 +151,16 @@ fn read_stroke(element: Element, pale_edges: [List<Point>]) -> Stroke {
 // One of the legend's lines.
 fn read_sample(element: Element) -> Stroke {
   [from, to] = element.path() else panic("a sample is straight")
-  Stroke { kind: :straight, from, to, ink: read_ink(element) }
+  Stroke { kind: :straight, from, to, mark: read_mark(element) }
 }
 
-fn read_ink(element: Element) -> Ink {
-  Ink.all.first_where(ink => element.has_class(ink.name)) else :plain
+fn read_mark(element: Element) -> Mark {
+  Mark.all.first_where(mark => element.has_class(mark.name)) else :plain
 }
 
-fn read_dot(circle: Element) -> Mark {
+fn read_dot(circle: Element) -> Node {
   at = circle.point("cx", "cy")
-  Mark {
+  Node {
     at,
     area: area_around([at]),
     name: none,
@@ -169,13 +169,13 @@ fn read_dot(circle: Element) -> Mark {
   }
 }
 
-fn read_name(group: Element) -> Mark {
+fn read_name(group: Element) -> Node {
   [title, rect, text] = group.children else panic("a name is a remark, a plate and a text")
   area = rect.rectangle()
   at = Point { x: (area.left + area.right) / 2, y: (area.top + area.bottom) / 2 }
   written = text.point("x", "y")
   expect written.x == at.x and at.y < written.y < area.bottom
-  Mark { at, area, name: text.text, is_compared: group.has_class("held"), remark: title.text }
+  Node { at, area, name: text.text, is_compared: group.has_class("held"), remark: title.text }
 }
 
 fn read_arrow(group: Element) -> Arrow {

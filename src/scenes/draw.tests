@@ -31,7 +31,7 @@ test "a saved picture shows its lines, its arrow, its bracket and every name" wi
     """
   with_tool(() => {
     drawing = saved_band(input).drawings[0]
-    expect drawing.marks.filter_map(mark => mark.name) == ["Au", "Egg", "Moos", "Moos", "Auegg"]
+    expect drawing.nodes.filter_map(node => node.name) == ["Au", "Egg", "Moos", "Moos", "Auegg"]
     expect drawing.strokes.count(stroke => stroke.kind is :straight) == 4
     expect drawing.arrows.size == 1 and drawing.brackets.size == 1
   })

@@ -20,7 +20,7 @@ test "draw --trace marks the lines, the branches and the arrow that are followed
 
     drawing = band.drawings[0]
     branches = drawing.strokes.filter(stroke => stroke.kind is :junction)
-    expect branches.map(branch => branch.ink.name).sorted() == ["direct", "indirect", "plain"]
+    expect branches.map(branch => branch.mark.name).sorted() == ["direct", "indirect", "plain"]
     expect drawing.arrows.map(arrow => arrow.is_followed) == [false, true, false]
   })
 }
@@ -33,7 +33,7 @@ test "a trace marks only its own merger of those that share a row" with scenario
 
     drawing = band.drawings[0]
     branches = drawing.strokes.filter(stroke => stroke.kind is :junction)
-    expect branches.filter(branch => branch.ink is not :plain).map(branch => branch.ink)
+    expect branches.filter(branch => branch.mark is not :plain).map(branch => branch.mark)
       == [:direct]
     expect drawing.arrows.map(arrow => arrow.is_followed) == [true, false]
   })
@@ -51,7 +51,7 @@ test "the legend names the village, and explains each mark beside a sample of it
     [direct, indirect] = page.heading.last_items(2) else panic("there are two rows")
     expect direct.1.starts_with(heading) and direct.1.contains("without any transfer")
     expect indirect.1.contains("only through transfers")
-    expect page.samples.map(sample => (sample.ink, sample.to.y + 4))
+    expect page.samples.map(sample => (sample.mark, sample.to.y + 4))
       == [(:direct, direct.0.y), (:indirect, indirect.0.y)]
     expect indirect.0.y < page.bands[0].top and direct.0.x + 6 * direct.1.size < page.width
   })

@@ -149,9 +149,9 @@ test "an invisible character hides no mistake, and adds no space" with scenarios
   with_tool(() => {
     for (change, only) in cases {
       answers = [invisible, ""].map(
-        mark => run_command(
-          "compare - --only '{only.replace("*", mark)}'",
-          input: "1850-01-01 found A\n1900-01-01 {change.replace("*", mark)}",
+        added => run_command(
+          "compare - --only '{only.replace("*", added)}'",
+          input: "1850-01-01 found A\n1900-01-01 {change.replace("*", added)}",
         )
       )
       expect answers[0] == answers[1]
