@@ -2,7 +2,8 @@
 import time { Date }
 import ./groups { keeps_land }
 import ./history { Event, History, Id, Municipality }
-import ./register { name_key }
+import ./register
+import ./spelling
 
 // A municipality's position in its own lineage's lists.
 pub type Line = Size
@@ -74,8 +75,10 @@ spec fn have_members(lineages: [Lineage], members: [List<Id>]) -> Bool {
 
 // Whether any of its municipalities has ever had this name.
 pub fn Lineage.has_name(self, name: Str) -> Bool {
-  key = name_key(name)
-  @municipalities.any(municipality => municipality.names.any(had => name_key(had.text) == key))
+  key = spelling.name_key(name)
+  @municipalities.any(
+    municipality => municipality.names.any(had => spelling.name_key(had.text) == key)
+  )
 }
 
 // Its municipalities are in the order of their founding.

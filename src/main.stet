@@ -12,6 +12,7 @@ import ./report
 import ./storyline { Plot }
 import ./svg
 import ./traces { Direction, Query, Village }
+import ./spelling
 
 // Traces municipalities through mergers, divisions, renamings and transfers of land.
 type Command =
@@ -106,7 +107,7 @@ fn refuse_late_names(shown: [Lineage], names: [Text], period: Period) {
 
 fn make_query(name: Str, is_back: Bool) -> Query {
   Query {
-    name: register.without_invisibles(name),
+    name: spelling.without_invisibles(name),
     direction: if is_back { :back } else { :forward },
   }
 }
@@ -122,7 +123,7 @@ fn choose_villages(past: History, query: Query, period: Period) -> List<Village>
   )
 }
 
-fn Filter.names(self) -> List<Text> { @only.map(name => register.without_invisibles(name)) }
+fn Filter.names(self) -> List<Text> { @only.map(name => spelling.without_invisibles(name)) }
 
 // Only a regular file is read, since reading a pipe or a terminal would wait for input.
 fn holds_register(path: Path) -> Bool {

@@ -2,6 +2,7 @@
 // how a line is written. Whether a change could have happened is decided in history.stet.
 import time { Date }
 import unicode
+import ./spelling
 
 pub table Kind | verb: Str  | form: Str {
   founding     | "found"    | "found A + B"
@@ -70,25 +71,6 @@ pub fn with_note(change: Str, note: Str) -> Text {
   if note.is_empty() { change } else { "{change}: {note}" }
 }
 
-// Two spellings name the same municipality if they have the same key.
-pub fn name_key(name: Str) -> Text { unicode.name_key(single_spaced(name)) }
-
-// Text that's copied from elsewhere often has these, and they're no part of a name.
-fn is_invisible(c: Char) -> Bool {
-  unicode.is_default_ignorable(c) and not is_joiner(c) and not is_variation_selector(c)
-}
-
-// These two kinds can be part of a spelling.
-fn is_joiner(c: Char) -> Bool { c is '\u{200c}' | '\u{200d}' }
-
-fn is_variation_selector(c: Char) -> Bool {
-  c is '\u{180b}'..='\u{180d}' | '\u{180f}' | '\u{fe00}'..='\u{fe0f}' | '\u{e0100}'..='\u{e01ef}'
-}
-
-pub fn without_invisibles(text: Str) -> Text { unicode.split_where(text, is_invisible).join("") }
-
-fn single_spaced(text: Str) -> Text { unicode.words(text).join(" ") }
-
 fn lines_of(text: Str) -> List<Str> { text.trim_prefix("\u{feff}").lines() }
 
 // An editor may show what follows one of these as a line of its own, so it can't pass for a space.
@@ -102,7 +84,7 @@ fn has_inner_break(line: Str) -> Bool { unicode.trim(line).chars.any(is_line_bre
 // lines begin, so a register that `parse` refuses can still be recognized.
 pub fn is_recognizable(text: Str) -> Bool {
   kinds = unicode.split_where(text, is_line_break)
-    .map(line => unicode.trim_where(line, c => c.is_space() or is_invisible(c)))
+    .map(line => unicode.trim_where(line, c => c.is_space() or spelling.is_invisible(c)))
     .filter(line => not (line.is_empty() or line.starts_with("#") or line.starts_with("title:")))
     .map(line => kind_begun(line))
   kinds.has(Kind.founding) or (not kinds.is_empty() and kinds.all(kind => kind is not none))
@@ -121,7 +103,7 @@ spec fn are_entries_of(entries: [Entry], lines: [Str]) -> Bool {
   (every at in 1..entries.size { entries[at - 1].line < entries[at].line })
     and (every entry in entries { 1 <= entry.line <= lines.size })
     and every index, written in lines {
-      content = single_spaced(written)
+      content = spelling.single_spaced(written)
       is_skipped = content.is_empty() or content.starts_with("#") or content.starts_with("title:")
       is_skipped != any entry in entries { entry.line == index + 1 }
     }
@@ -138,7 +120,7 @@ pub fn parse(text: Str) -> Register {
     line = index + 1
     if has_inner_break(written) { fail BadLine { line, mistake: :odd_line_break } }
 
-    content = single_spaced(written)
+    content = spelling.single_spaced(written)
     if content.is_empty() or content.starts_with("#") { continue }
     if content.chars.any(c => unicode.category(c) is :control) {
       fail BadLine { line, mistake: :control_character }
@@ -172,7 +154,7 @@ fn parse_entry(line: Int, content: Str) -> Entry {
   kind =
     Kind.all.first_where(each_kind => each_kind.verb == verb) else fail Mistake.unknown_verb(verb)
 
-  parties = without_invisibles(names else "")
+  parties = spelling.without_invisibles(names else "")
   if parties.has('#') { fail Mistake.comment_in_name }
   if has_entry_within(parties) { fail Mistake.two_entries }
 
@@ -182,7 +164,10 @@ fn parse_entry(line: Int, content: Str) -> Entry {
   }
 
   if not has_right_counts(kind, from.size, to.size) { fail Mistake.bad_form(kind) }
-  if kind is :transfer and name_key(from[0]) == name_key(to[0]) { fail Mistake.named_twice(to[0]) }
+  if kind is :transfer and spelling.name_key(from[0]) == spelling.name_key(to[0]) {
+    fail Mistake.named_twice(to[0])
+  }
+
   if kind is :renaming and from == to { fail Mistake.named_twice(to[0]) }
   Entry { line, date, kind, from, to, note: (note else "").trim() }
 }
@@ -204,16 +189,16 @@ fn has_entry_within(names: Str) -> Bool {
 fn is_part_of_word(c: Char) -> Bool {
   unicode.is_letter(c)
     or unicode.is_digit(c)
-    or is_joiner(c)
+    or spelling.is_joiner(c)
     or unicode.category(c) is :nonspacing_mark | :spacing_mark | :enclosing_mark
 }
 
 fn parse_names(kind: Kind, list: Str) -> List<Text> {
   var names = List<Text>(), keys = Set<Text>()
   for part in list.split('+') {
-    name = single_spaced(part)
+    name = spelling.single_spaced(part)
     if name.is_empty() or name.contains("->") { fail Mistake.bad_form(kind) }
-    if not keys.add(name_key(name)) { fail Mistake.named_twice(name) }
+    if not keys.add(spelling.name_key(name)) { fail Mistake.named_twice(name) }
     names.push(name)
   }
 

@@ -1,5 +1,6 @@
 import random
 import ./samples { EventCount }
+import ./spelling
 
 fn mistake_in(text: Str) -> Text {
   _ = parse(text) catch bad { return "{bad.line}: {bad.mistake.message()}" }
@@ -161,11 +162,6 @@ test "a name is only refused for a date that has a whole verb just after it" {
   expect mistake_in("1900-01-01 found Au 1850-01-01 + found Egg") == "accepted"
 }
 
-test "names match whatever their case, and however an accent was typed" {
-  expect name_key("RU\u{308}TI  am See") == name_key("Rüti am See")
-  expect name_key("Ruti") != name_key("Rüti")
-}
-
 test "a note and the title keep their invisible characters, and a name keeps its joiners" {
   register = parse("title: A\u{ad}u\n1850-01-01 found Au + A\u{200c}u + A\u{200d}u: de\u{ad}cree")
   expect register.title == "A\u{ad}u" and register.entries[0].note == "de\u{ad}cree"
@@ -177,7 +173,8 @@ test "of all characters, just the invisible ones make no difference to a name" {
   for code in 0..=0x10ffff {
     c = Char.of(u32(code)) else continue
     is_listed = samples.invisible_ranges.any(((first, last)) => first <= code <= last)
-    expect (name_key(without_invisibles("A{c}u")) == name_key("Au")) == is_listed
+    expect (spelling.name_key(spelling.without_invisibles("A{c}u")) == spelling.name_key("Au"))
+      == is_listed
     if is_listed {
       expect parse("1850-01-01 found {c}A{c}u{c}") == parse("1850-01-01 found Au")
     }
