@@ -12,7 +12,7 @@ import ./report
 import ./storyline { Plot }
 import ./svg
 import ./traces { Direction, Query, Village }
-import ./spelling
+import ./spelling { TypedName }
 
 // Traces municipalities through mergers, divisions, renamings and transfers of land.
 type Command =
@@ -21,7 +21,7 @@ type Command =
   // list the groups that cover the same land on two dates
   | compare(register: cli.FileOrDash, Options, Filter)
   // list what became of one village, or where it came from
-  | trace(register: cli.FileOrDash, name: Text, Options, Way)
+  | trace(register: cli.FileOrDash, name: TypedName, Options, Way)
 
 data Options {
   from: Date?,     // the earlier date, by default the register's first
@@ -30,7 +30,7 @@ data Options {
 }
 
 data Filter {
-  only: List<Text>,  // show just the lineage that has had this name
+  only: List<TypedName>,  // show just the lineage that has had this name
 }
 
 data Way {
@@ -38,8 +38,8 @@ data Way {
 }
 
 data Marking {
-  trace: Text?,  // show this name's lineage too, and mark what trace follows
-  back: Bool,    // mark where it came from
+  trace: TypedName?,  // show this name's lineage too, and mark what trace follows
+  back: Bool,         // mark where it came from
 } where trace is not none or not back, "--back needs --trace"
 
 Command is cli.Cli
@@ -105,11 +105,8 @@ fn refuse_late_names(shown: [Lineage], names: [Text], period: Period) {
   }
 }
 
-fn make_query(name: Str, is_back: Bool) -> Query {
-  Query {
-    name: spelling.without_invisibles(name),
-    direction: if is_back { :back } else { :forward },
-  }
+fn make_query(name: TypedName, is_back: Bool) -> Query {
+  Query { name: name.spelled, direction: if is_back { :back } else { :forward } }
 }
 
 fn choose_villages(past: History, query: Query, period: Period) -> List<Village> {
@@ -123,7 +120,7 @@ fn choose_villages(past: History, query: Query, period: Period) -> List<Village>
   )
 }
 
-fn Filter.names(self) -> List<Text> { @only.map(name => spelling.without_invisibles(name)) }
+fn Filter.names(self) -> List<Text> { @only.map(name => name.spelled) }
 
 // Only a regular file is read, since reading a pipe or a terminal would wait for input.
 fn holds_register(path: Path) -> Bool {

@@ -173,8 +173,8 @@ test "of all characters, just the invisible ones make no difference to a name" {
   for code in 0..=0x10ffff {
     c = Char.of(u32(code)) else continue
     is_listed = samples.invisible_ranges.any(((first, last)) => first <= code <= last)
-    expect (spelling.name_key(spelling.without_invisibles("A{c}u")) == spelling.name_key("Au"))
-      == is_listed
+    expect (spelling.name_key("A{c}u") == spelling.name_key("Au")) == is_listed
+    expect (spelling.without_invisibles("A{c}u") == "Au") == is_listed
     if is_listed {
       expect parse("1850-01-01 found {c}A{c}u{c}") == parse("1850-01-01 found Au")
     }

@@ -1,8 +1,29 @@
 // Decides which spellings are the same name, and in what order names are listed.
 import unicode
 
+// A name from the command line, as a message repeats it: just as it was typed, except that it has
+// no invisible characters.
+pub type TypedName { pub readonly spelled: Text }
+
+pub TypedName is Shown {
+  fn text(self) -> Text { @spelled }
+}
+
+pub TypedName is FromText {
+  fn read(text: Str) -> TypedName? { TypedName { spelled: without_invisibles(text) } }
+}
+
 // Two spellings name the same municipality if they have the same key.
-pub fn name_key(name: Str) -> Text { unicode.name_key(single_spaced(name)) }
+pub fn name_key(name: Str) -> Text {
+  // Keys are made very often, and most names can do without the copies that tidying makes.
+  if is_tidy(name) { return unicode.name_key(name) }
+  unicode.name_key(single_spaced(without_invisibles(name)))
+}
+
+// A space at either end does no harm, since `unicode.name_key` drops it.
+fn is_tidy(name: Str) -> Bool {
+  not name.contains("  ") and name.chars.all(c => c == ' ' or not (c.is_space() or is_invisible(c)))
+}
 
 // Names are listed in the order of this key. Accents only decide between names that are otherwise
 // the same.
