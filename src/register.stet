@@ -1,8 +1,9 @@
 // Reads a register: the office's list of dated changes, one on each line. This module only knows
-// how a line is written. Whether a change could have happened is decided in history.stet.
+// how a line is written. Which spellings are the same name is decided in spelling.stet, and whether
+// a change could have happened in history.stet.
 import time { Date }
 import unicode
-import ./spelling
+import ./spelling { is_invisible, is_joiner, name_key, single_spaced, without_invisibles }
 
 pub table Kind | verb: Str  | form: Str {
   founding     | "found"    | "found A + B"
@@ -80,22 +81,64 @@ fn is_line_break(c: Char) -> Bool {
 
 fn has_inner_break(line: Str) -> Bool { unicode.trim(line).chars.any(is_line_break) }
 
-// Whether it has a founding, or has entries and nothing foreign to a register. It goes by how the
-// lines begin, so a register that `parse` refuses can still be recognized.
-pub fn is_recognizable(text: Str) -> Bool {
-  kinds = unicode.split_where(text, is_line_break)
-    .map(line => unicode.trim_where(line, c => c.is_space() or spelling.is_invisible(c)))
-    .filter(line => not (line.is_empty() or line.starts_with("#") or line.starts_with("title:")))
-    .map(line => kind_begun(line))
-  kinds.has(Kind.founding) or (not kinds.is_empty() and kinds.all(kind => kind is not none))
+// What a line is for. A blank line and a comment are both skipped.
+type Role = skipped | title(Str) | entry
+
+// The line has to be trimmed.
+fn role_of(line: Str) -> Role {
+  if line.is_empty() or line.starts_with("#") { return :skipped }
+  if line.strip_prefix("title:") is some(title) { :title(title.trim()) } else { :entry }
 }
 
-// Goes by the date and the verb alone.
-fn kind_begun(line: Str) -> Kind? {
-  (day, rest) = unicode.split_prefix_where(line, c => not c.is_space())
+// A date and a verb are read for three purposes, and each ends the verb at a different place.
+type Purpose = parsing | protecting | finding_second_entry
+
+fn Purpose.is_in_verb(self, c: Char) -> Bool {
+  match self {
+    // The verb is all that's before the next space, so that "found+A" is refused, and the
+    // message quotes the whole word.
+    :parsing => c != ' '
+    // A slip such as "found+A" or "found2" mustn't cost a register its protection.
+    :protecting => unicode.is_letter(c)
+    // A name may have a date and then a word such as "merge2", but "(1850-01-01 merge)" is refused.
+    :finding_second_entry => is_part_of_word(c)
+  }
+}
+
+// An accent counts whether or not it was typed as a character of its own.
+fn is_part_of_word(c: Char) -> Bool {
+  unicode.is_letter(c)
+    or unicode.is_digit(c)
+    or is_joiner(c)
+    or unicode.category(c) is :nonspacing_mark | :spacing_mark | :enclosing_mark
+}
+
+// Returns the word that stands where a verb should, and the text after it.
+fn split_verb(text: Str, purpose: Purpose) -> (Str, Str) {
+  unicode.split_prefix_where(text, c => purpose.is_in_verb(c))
+}
+
+fn kind_called(verb: Str) -> Kind? { Kind.all.first_where(kind => kind.verb == verb) }
+
+// The kind of entry that begins here, if `day` is a date and `rest` begins with a verb.
+fn kind_begun(day: Str, rest: Str, purpose: Purpose) -> Kind? {
   if Date.parse(day) is none { return none }
-  (verb, _) = unicode.split_prefix_where(unicode.trim(rest), unicode.is_letter)
-  Kind.all.first_where(kind => kind.verb == verb)
+  kind_called(split_verb(rest, purpose).0)
+}
+
+// Whether it has a founding, or has entries and nothing foreign to a register. A register that
+// `parse` refuses is still worth keeping, so this is more forgiving: it only looks at how the lines
+// begin, ends them at any kind of line break, and trims invisible characters as well as spaces.
+pub fn is_recognizable(text: Str) -> Bool {
+  kinds = unicode.split_where(text, is_line_break)
+    .map(line => unicode.trim_where(line, c => c.is_space() or is_invisible(c)))
+    .filter(line => role_of(line) is :entry)
+    .map(line => {
+      (day, rest) = unicode.split_prefix_where(line, c => not c.is_space())
+      kind_begun(day, unicode.trim(rest), :protecting)
+    })
+
+  kinds.has(Kind.founding) or (not kinds.is_empty() and kinds.all(kind => kind is not none))
 }
 
 // Whether there's one entry for each line that isn't blank, a comment or the title, in their order.
@@ -103,7 +146,7 @@ spec fn are_entries_of(entries: [Entry], lines: [Str]) -> Bool {
   (every at in 1..entries.size { entries[at - 1].line < entries[at].line })
     and (every entry in entries { 1 <= entry.line <= lines.size })
     and every index, written in lines {
-      content = spelling.single_spaced(written)
+      content = single_spaced(written)
       is_skipped = content.is_empty() or content.starts_with("#") or content.starts_with("title:")
       is_skipped != any entry in entries { entry.line == index + 1 }
     }
@@ -120,17 +163,19 @@ pub fn parse(text: Str) -> Register {
     line = index + 1
     if has_inner_break(written) { fail BadLine { line, mistake: :odd_line_break } }
 
-    content = spelling.single_spaced(written)
-    if content.is_empty() or content.starts_with("#") { continue }
-    if content.chars.any(c => unicode.category(c) is :control) {
+    content = single_spaced(written)
+    role = role_of(content)
+    if role is not :skipped and content.chars.any(c => unicode.category(c) is :control) {
       fail BadLine { line, mistake: :control_character }
     }
 
-    if content.strip_prefix("title:") is some(title) {
-      if register.title is not none { fail BadLine { line, mistake: :second_title } }
-      register.title = title.trim()
-    } else {
-      register.entries.push(parse_entry(line, content) catch mistake {
+    match role {
+      :skipped => {}
+      :title(title) => {
+        if register.title is not none { fail BadLine { line, mistake: :second_title } }
+        register.title = title
+      }
+      :entry => register.entries.push(parse_entry(line, content) catch mistake {
         fail BadLine { line, mistake }
       })
     }
@@ -150,11 +195,10 @@ fn parse_entry(line: Int, content: Str) -> Entry {
     fail Mistake.colon_in_name
   }
 
-  (verb, names) = (after_day else "").cut(' ')
-  kind =
-    Kind.all.first_where(each_kind => each_kind.verb == verb) else fail Mistake.unknown_verb(verb)
+  (verb, names) = split_verb(after_day else "", :parsing)
+  kind = kind_called(verb) else fail Mistake.unknown_verb(verb)
 
-  parties = spelling.without_invisibles(names else "")
+  parties = without_invisibles(names)
   if parties.has('#') { fail Mistake.comment_in_name }
   if has_entry_within(parties) { fail Mistake.two_entries }
 
@@ -164,9 +208,7 @@ fn parse_entry(line: Int, content: Str) -> Entry {
   }
 
   if not has_right_counts(kind, from.size, to.size) { fail Mistake.bad_form(kind) }
-  if kind is :transfer and spelling.name_key(from[0]) == spelling.name_key(to[0]) {
-    fail Mistake.named_twice(to[0])
-  }
+  if kind is :transfer and name_key(from[0]) == name_key(to[0]) { fail Mistake.named_twice(to[0]) }
 
   if kind is :renaming and from == to { fail Mistake.named_twice(to[0]) }
   Entry { line, date, kind, from, to, note: (note else "").trim() }
@@ -177,28 +219,19 @@ fn parse_entry(line: Int, content: Str) -> Entry {
 fn has_entry_within(names: Str) -> Bool {
   words = unicode.words(names)
   for at in 1..words.size {
-    if Date.parse(words[at - 1].last_bytes("YYYY-MM-DD".size)) is none { continue }
-    (word, _) = unicode.split_prefix_where(words[at], is_part_of_word)
-    if Kind.all.any(kind => kind.verb == word) { return true }
+    day = words[at - 1].last_bytes("YYYY-MM-DD".size)
+    if kind_begun(day, words[at], :finding_second_entry) is not none { return true }
   }
 
   false
 }
 
-// An accent counts whether or not it was typed as a character of its own.
-fn is_part_of_word(c: Char) -> Bool {
-  unicode.is_letter(c)
-    or unicode.is_digit(c)
-    or spelling.is_joiner(c)
-    or unicode.category(c) is :nonspacing_mark | :spacing_mark | :enclosing_mark
-}
-
 fn parse_names(kind: Kind, list: Str) -> List<Text> {
   var names = List<Text>(), keys = Set<Text>()
   for part in list.split('+') {
-    name = spelling.single_spaced(part)
+    name = single_spaced(part)
     if name.is_empty() or name.contains("->") { fail Mistake.bad_form(kind) }
-    if not keys.add(spelling.name_key(name)) { fail Mistake.named_twice(name) }
+    if not keys.add(name_key(name)) { fail Mistake.named_twice(name) }
     names.push(name)
   }
 

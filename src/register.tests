@@ -1,6 +1,5 @@
 import random
 import ./samples { EventCount }
-import ./spelling
 
 fn mistake_in(text: Str) -> Text {
   _ = parse(text) catch bad { return "{bad.line}: {bad.mistake.message()}" }
@@ -162,6 +161,20 @@ test "a name is only refused for a date that has a whole verb just after it" {
   expect mistake_in("1900-01-01 found Au 1850-01-01 + found Egg") == "accepted"
 }
 
+test "a verb ends at a different place for parsing, for protecting and within a name" {
+  (word, is_protected, is_second_entry) =
+    each(("found+A", true, true), ("found2", true, false), ("founded", false, false))
+  expect mistake_in("1850-01-01 {word}").ends_with("but found \"{word}\"")
+  expect is_recognizable("1850-01-01 {word}") == is_protected
+  expect mistake_in("1900-01-01 found Au 1850-01-01 {word}")
+    == if is_second_entry { "1: the line seems to hold two entries" } else { "accepted" }
+}
+
+test "a comment after an invisible character is refused, but doesn't cost a register its protection" {
+  text = "\u{200b}# Later changes\n1900-01-01 merge A + B -> C"
+  expect mistake_in(text).starts_with("1: expected a date") and is_recognizable(text)
+}
+
 test "a note and the title keep their invisible characters, and a name keeps its joiners" {
   register = parse("title: A\u{ad}u\n1850-01-01 found Au + A\u{200c}u + A\u{200d}u: de\u{ad}cree")
   expect register.title == "A\u{ad}u" and register.entries[0].note == "de\u{ad}cree"
@@ -173,8 +186,8 @@ test "of all characters, just the invisible ones make no difference to a name" {
   for code in 0..=0x10ffff {
     c = Char.of(u32(code)) else continue
     is_listed = samples.invisible_ranges.any(((first, last)) => first <= code <= last)
-    expect (spelling.name_key("A{c}u") == spelling.name_key("Au")) == is_listed
-    expect (spelling.without_invisibles("A{c}u") == "Au") == is_listed
+    expect (name_key("A{c}u") == name_key("Au")) == is_listed
+    expect (without_invisibles("A{c}u") == "Au") == is_listed
     if is_listed {
       expect parse("1850-01-01 found {c}A{c}u{c}") == parse("1850-01-01 found Au")
     }
