@@ -4,7 +4,7 @@ part proofs/history
 import time { Date }
 import ./naming { are_possible, bearer, has_named_parties, is_among, is_in_use, is_possible }
 import ./register { Entry }
-import ./spelling
+import ./spelling { listing_key, name_key }
 
 // A municipality's position in `History.municipalities`.
 pub type Id = Size
@@ -49,9 +49,7 @@ pub type History {
 
   // Each living municipality can be found by its name, so no two have the same one.
   claim every id, municipality in @municipalities {
-    if municipality.ended is none {
-      @bearers.get(spelling.name_key(municipality.last_name())) == id
-    }
+    if municipality.ended is none { @bearers.get(name_key(municipality.last_name())) == id }
   }
 
 pub spec fn are_within_span(municipalities: [Municipality], ids: [Id], date: Date) -> Bool {
@@ -114,7 +112,7 @@ pub fn History.names_on(self, ids: [Id], date: Date) -> List<Text> {
     if municipality.exists_on(date) { names.push(municipality.name_on(date)) }
   }
 
-  names.sort_by(name => spelling.listing_key(name))
+  names.sort_by(name => listing_key(name))
   names
 }
 
@@ -161,15 +159,15 @@ pub fn replay(entries: [Entry]) -> History {
 // A name that's unknown may only be too early, which is more useful to say.
 fn with_hindsight(refusal: Refusal, later: [Entry]) -> Refusal {
   if refusal.reason is not :unknown { return refusal }
-  key = spelling.name_key(refusal.name)
+  key = name_key(refusal.name)
   first_used = later.first_where(entry => gives_name(entry, key)) else return refusal
   Refusal { ..refusal, reason: :not_yet(first_used) }
 }
 
 fn gives_name(entry: Entry, key: Str) -> Bool {
   entry.kind is not :transfer
-    and entry.to.any(name => spelling.name_key(name) == key)
-    and not entry.from.any(name => spelling.name_key(name) == key)
+    and entry.to.any(name => name_key(name) == key)
+    and not entry.from.any(name => name_key(name) == key)
 }
 
 pub spec fn History.has_named_parties(self) -> Bool {
@@ -189,7 +187,7 @@ pub spec fn History.is_true_on(self, date: Date) -> Bool {
 
 spec fn Municipality.is_called(self, key: Str, date: Date) -> Bool {
   opaque
-  @exists_on(date) and spelling.name_key(@name_on(date)) == key
+  @exists_on(date) and name_key(@name_on(date)) == key
 }
 
 // Returns the municipality that has this name now, or why there's none.
@@ -198,26 +196,26 @@ fn History.look_up(self, name: Str) -> Lookup {
     id < @municipalities.size and @municipalities[id].ended is none
   }
 
-  claim @holder(spelling.name_key(name)) == if result is :found(id) { some(id) } else { none }
+  claim @holder(name_key(name)) == if result is :found(id) { some(id) } else { none }
 
-  key = spelling.name_key(name)
+  key = name_key(name)
   id = @bearers.get(key) else return :missing(:unknown)
   municipality = @municipalities[id]
   if municipality.ended is some(date) { return :missing(:ended(date)) }
   current = municipality.last_name()
-  if spelling.name_key(current) == key { :found(id) } else { :missing(:renamed(current)) }
+  if name_key(current) == key { :found(id) } else { :missing(:renamed(current)) }
 }
 
 type Lookup = found(Id) | missing(Reason)
 
 fn History.find_all(self, line: Int, names: [Text]) -> List<Id> {
-  claim succeeds == every name in names { @holder(spelling.name_key(name)) is not none }
+  claim succeeds == every name in names { @holder(name_key(name)) is not none }
   claim if succeeds {
     result.size == names.size and are_living(@municipalities, result)
   }
 
   claim if succeeds {
-    every at, name in names { @holder(spelling.name_key(name)) == result[at] }
+    every at, name in names { @holder(name_key(name)) == result[at] }
   }
 
   var ids = List<Id>()
@@ -279,7 +277,7 @@ fn History.apply(edit self, entry: Entry) {
 fn History.party_called(self, line: Int, name: Str, parties: [Id]) -> Id? {
   claim succeeds == @may_take(name, parties)
   claim if succeeds and result is some(id) { parties.has(id) }
-  claim if succeeds { result == @holder(spelling.name_key(name)) }
+  claim if succeeds { result == @holder(name_key(name)) }
 
   :found(id) = @look_up(name) else return none
   if not parties.has(id) { fail Refusal { line, name, reason: :taken } }
@@ -288,7 +286,7 @@ fn History.party_called(self, line: Int, name: Str, parties: [Id]) -> Id? {
 
 fn History.rename(edit self, entry: Entry, id: Id) -> List<Id> {
   proved require entry.date == @latest
-  proved require entry.kind is :renaming and @holder(spelling.name_key(entry.from[0])) == id
+  proved require entry.kind is :renaming and @holder(name_key(entry.from[0])) == id
   claim @latest == old @latest and @events == old @events
   claim succeeds == (old self).may_take(entry.to[0], [id])
   claim keeps_past(old @municipalities, @municipalities, @latest)
@@ -296,9 +294,9 @@ fn History.rename(edit self, entry: Entry, id: Id) -> List<Id> {
   claim if succeeds {
     every key: Text {
       @holder(key)
-        == if key == spelling.name_key(entry.to[0]) {
+        == if key == name_key(entry.to[0]) {
           some(id)
-        } else if key == spelling.name_key(entry.from[0]) {
+        } else if key == name_key(entry.from[0]) {
           none
         } else {
           (old self).holder(key)
@@ -309,7 +307,7 @@ fn History.rename(edit self, entry: Entry, id: Id) -> List<Id> {
   name = entry.to[0]
   _ = @party_called(entry.line, name, [id])
   @municipalities[id].names.push(Name { since: entry.date, text: name })
-  @bearers[spelling.name_key(name)] = id
+  @bearers[name_key(name)] = id
   [id]
 }
 
@@ -337,10 +335,9 @@ fn History.successors(edit self, entry: Entry, parties: [Id]) -> List<Id> {
 }
 
 fn History.found(edit self, name: Str, entry: Entry) -> Id {
-  proved require @holder(spelling.name_key(name)) is none
+  proved require @holder(name_key(name)) is none
   claim every key: Text {
-    @holder(key)
-      == if key == spelling.name_key(name) { some(result) } else { (old self).holder(key) }
+    @holder(key) == if key == name_key(name) { some(result) } else { (old self).holder(key) }
   }
 
   id = @municipalities.size
@@ -354,7 +351,7 @@ fn History.found(edit self, name: Str, entry: Entry) -> Id {
     note: entry.note,
   })
 
-  @bearers[spelling.name_key(name)] = id
+  @bearers[name_key(name)] = id
   id
 }
 

@@ -2,8 +2,7 @@
 import time { Date }
 import ./groups { keeps_land }
 import ./history { Event, History, Id, Municipality }
-import ./register
-import ./spelling
+import ./spelling { name_key }
 
 // A municipality's position in its own lineage's lists.
 pub type Line = Size
@@ -75,10 +74,8 @@ spec fn have_members(lineages: [Lineage], members: [List<Id>]) -> Bool {
 
 // Whether any of its municipalities has ever had this name.
 pub fn Lineage.has_name(self, name: Str) -> Bool {
-  key = spelling.name_key(name)
-  @municipalities.any(
-    municipality => municipality.names.any(had => spelling.name_key(had.text) == key)
-  )
+  key = name_key(name)
+  @municipalities.any(municipality => municipality.names.any(had => name_key(had.text) == key))
 }
 
 // Its municipalities are in the order of their founding.

@@ -1,3 +1,4 @@
+import ./register
 import ./samples { EventCount }
 
 fn separated(text: Str) -> List<Lineage> { separate(history.replay(register.parse(text).entries)) }

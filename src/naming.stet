@@ -2,10 +2,10 @@
 // works that out from the events alone, and so doesn't rely on the index that the replay keeps.
 import ./history { Event, Id }
 import ./register { Entry }
-import ./spelling
+import ./spelling { name_key }
 
 pub spec fn is_among(key: Str, names: [Text]) -> Bool {
-  any name in names { spelling.name_key(name) == key }
+  any name in names { name_key(name) == key }
 }
 
 // Whether any municipality's name has this key after these entries.
@@ -21,15 +21,14 @@ pub spec fn is_in_use(entries: [Entry], key: Str) -> Bool {
 
 // An entry is possible if its parties exist, and each name that it gives is a party's or is free.
 pub spec fn is_possible(entry: Entry, earlier: [Entry]) -> Bool {
-  (every name in entry.from { is_in_use(earlier, spelling.name_key(name)) })
-    and every at, name in entry.to {
-      key = spelling.name_key(name)
-      if entry.kind is :transfer {
-        is_in_use(earlier, key)
-      } else {
-        is_among(key, entry.from) or not (is_in_use(earlier, key) or is_among(key, entry.to[..at]))
-      }
+  (every name in entry.from { is_in_use(earlier, name_key(name)) }) and every at, name in entry.to {
+    key = name_key(name)
+    if entry.kind is :transfer {
+      is_in_use(earlier, key)
+    } else {
+      is_among(key, entry.from) or not (is_in_use(earlier, key) or is_among(key, entry.to[..at]))
     }
+  }
 }
 
 pub spec fn are_possible(entries: [Entry]) -> Bool {
@@ -41,7 +40,7 @@ pub spec fn are_possible(entries: [Entry]) -> Bool {
 pub spec fn bearer(events: [Event], key: Str) -> Id? {
   last = events.last() else return none
   if last.entry.kind is not :transfer {
-    if last.entry.to.find_where(name => spelling.name_key(name) == key) is some(at) {
+    if last.entry.to.find_where(name => name_key(name) == key) is some(at) {
       return last.to.get(at)
     }
 
@@ -52,8 +51,7 @@ pub spec fn bearer(events: [Event], key: Str) -> Id? {
 }
 
 spec fn are_bearers(events: [Event], names: [Text], ids: [Id]) -> Bool {
-  ids.size == names.size
-    and every at, name in names { bearer(events, spelling.name_key(name)) == ids[at] }
+  ids.size == names.size and every at, name in names { bearer(events, name_key(name)) == ids[at] }
 }
 
 // Whether the event's parties are those that its entry names, after the `earlier` events.
@@ -68,7 +66,7 @@ pub spec fn has_named_parties(event: Event, earlier: [Event]) -> Bool {
 // A result that has a party's name is that party, and any other is a new municipality.
 spec fn has_named_results(event: Event, earlier: [Event]) -> Bool {
   event.to.size == event.entry.to.size and every at, name in event.entry.to {
-    if bearer(earlier, spelling.name_key(name)) is some(party) {
+    if bearer(earlier, name_key(name)) is some(party) {
       event.to[at] == party and event.from.has(party)
     } else {
       not event.to[..at].has(event.to[at])

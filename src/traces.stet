@@ -2,7 +2,7 @@
 import time { Date }
 import ./brackets { Period }
 import ./history { Event, History, Id, Municipality }
-import ./spelling
+import ./spelling { name_key }
 
 pub type Direction = forward | back
 
@@ -25,7 +25,7 @@ pub fn Query.as_spelled(self, history: History, village: Village) -> Query {
 
 // Those that have the name on some day of the period, in order of their days.
 pub fn Query.villages(self, municipalities: [Municipality], period: Period) -> List<Village> {
-  key = spelling.name_key(@name)
+  key = name_key(@name)
   var villages = List<Village>()
   for id, municipality in municipalities {
     days = days_called(municipality, key, period)
@@ -45,15 +45,15 @@ fn days_called(municipality: Municipality, key: Str, period: Period) -> List<Dat
   (changes + eves + [period.earlier, period.later]).filter(
     day => period.earlier <= day <= period.later
       and municipality.exists_on(day)
-      and spelling.name_key(municipality.name_on(day)) == key
+      and name_key(municipality.name_on(day)) == key
   )
 }
 
 // This counts a name that was lost again on the same day.
 pub fn first_given(history: History, name: Str) -> Date? {
-  key = spelling.name_key(name)
+  key = name_key(name)
   history.municipalities
-    .flat_map(municipality => municipality.names.filter(had => spelling.name_key(had.text) == key))
+    .flat_map(municipality => municipality.names.filter(had => name_key(had.text) == key))
     .map(had => had.since)
     .min()
 }

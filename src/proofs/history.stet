@@ -1,17 +1,11 @@
 // The terms and lemmas that the replay's steps are proved with.
 part of history
 
-import ../spelling
-
 // The living municipality that `bearers` gives for this key.
 spec fn History.holder(self, key: Str) -> Id? {
   id = @bearers.get(key) else return none
   municipality = @municipalities[id]
-  if municipality.ended is none and spelling.name_key(municipality.last_name()) == key {
-    id
-  } else {
-    none
-  }
+  if municipality.ended is none and name_key(municipality.last_name()) == key { id } else { none }
 }
 
 // Whether `bearers` agrees with the events. It doesn't partway through `apply`, so this can't be a
@@ -21,18 +15,18 @@ spec fn History.has_true_index(self) -> Bool {
 }
 
 spec fn History.are_holders(self, names: [Text], ids: [Id]) -> Bool {
-  ids.size == names.size and every at, name in names { @holder(spelling.name_key(name)) == ids[at] }
+  ids.size == names.size and every at, name in names { @holder(name_key(name)) == ids[at] }
 }
 
 // Whether the name is free, or belongs to one of the parties.
 spec fn History.may_take(self, name: Str, parties: [Id]) -> Bool {
-  if @holder(spelling.name_key(name)) is some(id) { parties.has(id) } else { true }
+  if @holder(name_key(name)) is some(id) { parties.has(id) } else { true }
 }
 
 // The same for several names, of which a free one can only be taken once.
 spec fn History.may_take_all(self, names: [Text], parties: [Id]) -> Bool {
   every at, name in names {
-    key = spelling.name_key(name)
+    key = name_key(name)
     if @holder(key) is some(id) { parties.has(id) } else { not is_among(key, names[..at]) }
   }
 }
@@ -61,9 +55,9 @@ spec fn History.has_successors(
 ) -> Bool {
   ids.size == names.size
     and @municipalities.size >= before.municipalities.size
-    and (every at, name in names { @holder(spelling.name_key(name)) == ids[at] })
+    and (every at, name in names { @holder(name_key(name)) == ids[at] })
     and (every at, name in names {
-      if before.holder(spelling.name_key(name)) is some(party) {
+      if before.holder(name_key(name)) is some(party) {
         ids[at] == party and parties.has(party)
       } else {
         ids[at] >= before.municipalities.size and not ids[..at].has(ids[at])
