@@ -1,18 +1,14 @@
-// The command: reads a register, replays it, and prints or saves what was asked for.
+// The command: reads a register, replays it, and prints or saves the answer that answers.stet works
+// out.
 import cli
 import io
 import system
 import time { Date }
-import ./brackets { Period }
-import ./figure { Figure }
+import ./answers
 import ./history { History }
-import ./lineages { Lineage }
 import ./register
-import ./report
-import ./storyline { Plot }
-import ./svg
-import ./traces { Direction, Query, Village }
 import ./spelling { TypedName }
+import ./traces { Query }
 
 // Traces municipalities through mergers, divisions, renamings and transfers of land.
 type Command =
@@ -57,8 +53,6 @@ fn cannot_write(error: io.Error) -> Failure {
   :write_failed("can't write the output: {error.text()}")
 }
 
-fn never_called(name: Str) -> Failure { :bad_request("no municipality was ever called {name}") }
-
 fn read_register(file: cli.FileOrDash) -> register.Register {
   bytes = io.reader_or_stdin(file.path()).read_all() catch e { fail Failure.bad_request("{e}") }
   text = bytes.utf8() else fail Failure.refused("the register isn't UTF-8 text")
@@ -74,53 +68,23 @@ fn replay(entries: [register.Entry]) -> History {
   }
 }
 
-fn choose_period(past: History, options: Options) -> Period {
-  start = past.earliest()
-  earlier = options.from else start
-  later = options.to else max(earlier, past.latest)
-  if min(earlier, later) < start { fail Failure.bad_request("the register begins on {start}") }
-  if later < earlier { fail Failure.bad_request("--from is after --to") }
-  Period { earlier, later }
-}
-
-fn choose_lineages(past: History, names: [Text]) -> List<Lineage> {
-  var chosen = lineages.separate(past)
-  for name in names {
-    if not chosen.any(lineage => lineage.has_name(name)) { fail never_called(name) }
-  }
-
-  chosen.retain(lineage => names.is_empty() or names.any(name => lineage.has_name(name)))
-  chosen
-}
-
-// A lineage that begins after the later date has no bracket, so compare would say nothing of it.
-fn refuse_late_names(shown: [Lineage], names: [Text], period: Period) {
-  for name in names {
-    first = shown.first_where(lineage => lineage.has_name(name)) else panic("the name was found")
-    if period.later < first.beginning() {
-      fail Failure.bad_request(
-        "no lineage with the name {name} begins until {first.beginning()}, which is after --to"
-      )
-    }
-  }
-}
+fn Filter.names(self) -> List<Text> { @only.map(name => name.spelled) }
 
 fn make_query(name: TypedName, is_back: Bool) -> Query {
   Query { name: name.spelled, direction: if is_back { :back } else { :forward } }
 }
 
-fn choose_villages(past: History, query: Query, period: Period) -> List<Village> {
-  villages = query.villages(past.municipalities, period)
-  if not villages.is_empty() { return villages }
-
-  given = traces.first_given(past, query.name) else fail never_called(query.name)
-  days = "on any day from {period.earlier} to {period.later}"
-  fail Failure.bad_request(
-    "no municipality is called {query.name} {days}, and the name was first given on {given}"
-  )
+fn answer(command: Command, options: Options, title: Str?, past: History) -> Text {
+  period = answers.choose_period(past, options.from, options.to)
+  match command {
+    :compare(_, _, filter) => answers.compare(past, period, filter.names())
+    :trace(_, name, _, way) => answers.trace(past, period, make_query(name, way.back))
+    :draw(_, _, filter, marking) => {
+      query = marking.trace.map(name => make_query(name, marking.back))
+      answers.draw(title, past, period, filter.names(), query)
+    }
+  }
 }
-
-fn Filter.names(self) -> List<Text> { @only.map(name => name.spelled) }
 
 // Only a regular file is read, since reading a pipe or a terminal would wait for input.
 fn holds_register(path: Path) -> Bool {
@@ -142,32 +106,8 @@ fn run(command: Command) {
   if options.out is some(out) { refuse_overwriting(out.path()) }
   records = read_register(file)
   past = replay(records.entries)
-  period = choose_period(past, options)
-  output = match command {
-    :compare(_, _, filter) => {
-      shown = choose_lineages(past, filter.names())
-      refuse_late_names(shown, filter.names(), period)
-      report.text(past, shown, period, brackets.find(past, period))
-    }
-    :draw(_, _, filter, marking) => {
-      var names = filter.names(), traced: Query? = none
-      if marking.trace is some(name) {
-        query = make_query(name, marking.back)
-        traced = query.as_spelled(past, choose_villages(past, query, period)[0])
-        names.push(query.name)
-      }
-
-      shown = choose_lineages(past, names)
-      found = brackets.find(past, period)
-      figures = shown.map(lineage => Figure(Plot(lineage, period, found)))
-      svg.picture(records.title else "Municipal lineages", period, figures, traced)
-    }
-    :trace(_, name, _, way) => {
-      query = make_query(name, way.back)
-      choose_villages(past, query, period)
-        .map(village => report.trace_paragraph(past, query, village, period))
-        .join("\n")
-    }
+  output = answer(command, options, records.title, past) catch bad {
+    fail Failure.bad_request(bad.message)
   }
 
   // Reading and drawing can take long, and a register may have been saved there meanwhile.

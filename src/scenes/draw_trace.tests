@@ -57,6 +57,13 @@ test "the legend names the village, and explains each mark beside a sample of it
   })
 }
 
+test "the legend spells the name as the first paragraph of the trace does" with scenarios {
+  input = "1850-01-01 found Au + Egg\n1860-01-01 rename Au -> Wil\n1860-01-01 rename Egg -> AU"
+  with_tool(() => {
+    expect run_command("draw - --trace au", input: input).stdout.contains(">What became of Au: ")
+  })
+}
+
 test "--trace counts as one more --only, and --back needs it" with scenarios {
   with_tool(() => {
     expect run_command("draw valley --trace Egg").stdout.contains("1 lineage, 1 bracket")
