@@ -1,9 +1,10 @@
-// Sets the figures side by side on shelves, each with its own timeline, and writes them as SVG.
+// Writes the picture as SVG: a header, and below it each shelf with its dates in the margin.
 import markup
 import time { Date }
 import ./brackets { Period }
 import ./figure { Arrow, Curve, Figure, Frame, Label, Point, Shapes, label_height, label_width }
 import ./marks { Mark }
+import ./shelving { Layout }
 import ./timeline { Phase, Timeline }
 import ./traces { Query }
 
@@ -12,11 +13,6 @@ const axis_width = 104
 const header_height = 112
 const key_height = 42
 const key_indent = 48
-const figure_gap = 40
-const shelf_gap = 44
-
-// A shelf holds this much, unless a single lineage is wider.
-const shelf_width = 1200
 
 // The header's own words need this much.
 const least_width = 740
@@ -27,73 +23,46 @@ const mark_style: Html = embed "marks.svg"
 // style.svg has this many colors, which the lineages take in turn.
 const color_count = 6
 
-type Shelf { figures: List<Figure> = [], width: Int = 0 }
-
-// Puts each figure on the first shelf that has room, beginning with the busiest, so that the
-// municipalities to which little happened end up together on short shelves.
-fn shelve(take figures: List<Figure>) -> List<Shelf> {
-  figures.sort_by(figure => -figure.stage_count())
-  room = figures.map(figure => figure.width()).max().map(widest => max(widest, shelf_width))
-    else shelf_width
-
-  var shelves = List<Shelf>()
-  for figure in take figures {
-    if edit shelves.first_where(shelf => shelf.width + figure_gap + figure.width() <= room)
-        is some(shelf) {
-      shelf.width += figure_gap + figure.width()
-      shelf.figures.push(figure)
-    } else {
-      width = figure.width()
-      shelves.push(Shelf { figures: [figure], width })
-    }
-  }
-
-  shelves
-}
-
 pub fn picture(
   title: Str,
   period: Period,
   take figures: List<Figure>,
   query: Query? = none,
 ) -> Text {
-  lineage_count = figures.size
-  shelves = shelve(figures)
-  var width = max(least_width, 2 * label_width(title) + 2 * margin)
-  for shelf in shelves { width = max(width, axis_width + shelf.width + 2 * margin) }
+  top = if query is none { header_height } else { header_height + key_height }
+  layout = Layout(figures, margin + axis_width, top)
+  page(title, period, layout, query).xml()
+}
 
-  var parts = List<Html>(), frames = List<Frame>(), y = header_height, drawn = 0
-  if query is some(traced) {
-    parts.push(key(traced))
-    width = max(width, key_indent + label_width(direct_meaning(traced)) + 2 * margin)
-    y += key_height
-  }
+// The page is wide enough for the shelves and for each line of the header.
+fn page_width(title: Str, layout: Layout, query: Query?) -> Int {
+  title_width = 2 * label_width(title)  // Its letters are twice as large as a name's.
+  key_width = query.map(traced => key_indent + label_width(direct_meaning(traced))) else 0
+  max(max(least_width, layout.right + margin), max(title_width, key_width) + 2 * margin)
+}
 
-  for shelf in shelves {
-    rows = Timeline(shelf.figures.flat_map(figure => figure.slots_needed()), y)
-    parts.push(axis(rows, y, width))
-
-    var x = margin + axis_width
-    for figure in shelf.figures {
-      shapes = figure.shapes(rows, query)
-      parts.push(lineage(shapes, x, rows.bottom, drawn % color_count))
+// It takes the layout so that each shelf's memory is free again as soon as that has been written.
+fn page(title: Str, period: Period, take layout: Layout, query: Query?) -> Html {
+  (width, height) = (page_width(title, layout, query), layout.bottom)
+  var parts = List<Html>(), frames = List<Frame>()
+  if query is some(traced) { parts.push(key(traced)) }
+  for shelf in take layout.shelves {
+    parts.push(axis(shelf.rows, shelf.top, width))
+    for placed in shelf.figures {
+      shapes = placed.figure.shapes(shelf.rows, query)
+      parts.push(lineage(shapes, placed.left, shelf.rows.bottom, placed.number % color_count))
       frames.extend(shapes.frames)
-      x += figure.width() + figure_gap
-      drawn += 1
     }
-
-    y = rows.bottom + shelf_gap
   }
 
   styles: Html = if query is none { style } else { "{style}{mark_style}" }
-  page: Html = """
-    <svg xmlns="http://www.w3.org/2000/svg" width="{width}" height="{y}" viewBox="0 0 {width} {y}">
+  """
+    <svg xmlns="http://www.w3.org/2000/svg" width="{width}" height="{height}" viewBox="0 0 {width} {height}">
     <title>{title}</title>
-    {styles}<rect class="paper" width="{width}" height="{y}"/>
-    {header(title, period, lineage_count, frames)}{parts}</svg>
+    {styles}<rect class="paper" width="{width}" height="{height}"/>
+    {header(title, period, layout.figure_count, frames)}{parts}</svg>
 
     """
-  page.xml()
 }
 
 fn header(title: Str, period: Period, lineage_count: Int, frames: [Frame]) -> Html {

@@ -7,21 +7,6 @@ import ./samples { Change, EventCount, new_year }
 import ./inspection
 import ./viewer { Area, Band, Page }
 
-test "each figure is on one shelf, and only a wide one makes a shelf wider" (
-  seed: u32,
-  count: EventCount,
-) {
-  figures = plots.of(samples.register(seed, count), 1850, 1880).map(plot => Figure(plot))
-  widths = figures.map(figure => figure.width()).sorted()
-  shelves = shelve(figures)
-  expect shelves.flat_map(shelf => shelf.figures.map(figure => figure.width())).sorted() == widths
-
-  for shelf in shelves {
-    expect shelf.width == shelf.figures.sum(figure => figure.width() + figure_gap) - figure_gap
-    expect shelf.width <= max(shelf_width, widths[widths.size - 1])
-  }
-}
-
 fn expect_axis_in_order(band: Band, period: Period) {
   expect band.rows.map(row => row.date).is_sorted()
   expect band.rows.filter(row => row.is_compared).map(row => row.date)
