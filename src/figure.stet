@@ -4,22 +4,20 @@ import unicode
 import ./crossing { Move }
 import ./lineages { Line }
 import ./marks { Mark, Marks }
+import ./measures { bend_end, bend_start, frame_above, frame_below }
 import ./placement { Link, Placement, Track }
 import ./register
 import ./storyline { Plot, Stage }
-import ./timeline { Phase, Slot, Timeline }
+import ./timeline { Slot, Timeline }
 import ./traces { Query }
 import ./untangle
 
-pub const label_height = 18
+// The room on each side of a line's widest name.
+const label_clearance = 6
 
 // This leaves room for a bracket's number, and for a line to step aside in a crossing.
 const least_half_width = 32
 expect 2 * least_half_width >= crossing.least_spacing
-
-// A bend lies between these two distances above its row's level, so that it ends at a label's top.
-const bend_start = Phase.change.above
-const bend_end = label_height / 2
 
 pub data Point { x: Int, y: Int }
 
@@ -51,7 +49,7 @@ pub fn Figure.new(take plot: Plot) -> Figure {
   half_widths = plot.lineage.municipalities.map(municipality => {
     widest =
       municipality.names.map(name => label_width(name.text)).max() else panic("it has a name")
-    max(widest / 2 + 6, least_half_width)
+    max(widest / 2 + label_clearance, least_half_width)
   })
 
   placed = placement.place(plot, story, half_widths)
@@ -276,8 +274,8 @@ fn Figure.add_compared_names(self, edit shapes: Shapes, date: Date, x_of: [Int],
 }
 
 fn Figure.add_frames(self, edit shapes: Shapes, rows: Timeline) {
-  top = rows.levels[Slot { date: @plot.period.earlier, phase: :earlier_date }] - 30
-  bottom = rows.levels[Slot { date: @plot.period.later, phase: :later_date }] + 18
+  top = rows.levels[Slot { date: @plot.period.earlier, phase: :earlier_date }] - frame_above
+  bottom = rows.levels[Slot { date: @plot.period.later, phase: :later_date }] + frame_below
 
   var with_newcomer = Set<storyline.Enclosure>()
   for line, municipality in @plot.lineage.municipalities {

@@ -1,9 +1,9 @@
 // Sets the figures side by side on shelves, each of which has its own timeline.
 import ./figure { Figure }
+import ./measures { shelf_gap }
 import ./timeline { Timeline }
 
 const figure_gap = 40
-const shelf_gap = 44
 
 // A shelf holds this much, unless a single lineage is wider.
 const shelf_width = 1200

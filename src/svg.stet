@@ -2,17 +2,46 @@
 import markup
 import time { Date }
 import ./brackets { Period }
-import ./figure { Arrow, Curve, Figure, Frame, Label, Point, Shapes, label_height, label_width }
+import ./figure { Arrow, Curve, Figure, Frame, Label, Point, Shapes, label_width }
 import ./marks { Mark }
+import ./measures { hook_length, label_height, onward_length, rule_rise }
 import ./shelving { Layout }
 import ./timeline { Phase, Timeline }
 import ./traces { Query }
 
 const margin = 24
-const axis_width = 104
-const header_height = 112
-const key_height = 42
-const key_indent = 48
+
+// Text is written this far below a level, so that its middle is on that level.
+const text_drop = 4
+
+// The header is the title, then the legend's two lines and, for a trace, the key's two lines. Each
+// `_y` is a line's baseline.
+const line_spacing = 18
+const paragraph_spacing = 24
+const title_y = 44
+const legend_y = title_y + paragraph_spacing
+const key_y = legend_y + line_spacing + paragraph_spacing
+const room_above_rule = 14
+const header_height = legend_y + line_spacing + room_above_rule + rule_rise
+const key_height = paragraph_spacing + line_spacing
+
+// Each line of the key begins with a sample of a mark. The direct mark has round ends, which add
+// half of its width in marks.svg to its length.
+const sample_length = 37
+const round_end = 3
+const key_indent = sample_length + 11
+
+// Left of the figures, a row has its date, room for a brace, and the start of its guide lines.
+const date_width = 70
+const brace_width = 8
+const guide_lead = 26
+const axis_width = date_width + brace_width + guide_lead
+
+// An arrow's tail is a disk, and its tip stops just short of the middle of the taker's line.
+const tail_radius = 4
+const head_length = 11
+const head_width = 10
+const tip_gap = 2
 
 // The header's own words need this much.
 const least_width = 740
@@ -75,9 +104,9 @@ fn header(title: Str, period: Period, lineage_count: Int, frames: [Frame]) -> Ht
   }
 
   """
-    <text class="title" x="{margin}" y="44">{title}</text>
-    <text class="legend" x="{margin}" y="68">{lineages}, {brackets}. A bracket is a smallest group that covers the same land on {period.earlier} and {period.later}.</text>
-    <text class="legend" x="{margin}" y="86">An arrow is a transfer of land. The years aren't to scale.{warning}</text>
+    <text class="title" x="{margin}" y="{title_y}">{title}</text>
+    <text class="legend" x="{margin}" y="{legend_y}">{lineages}, {brackets}. A bracket is a smallest group that covers the same land on {period.earlier} and {period.later}.</text>
+    <text class="legend" x="{margin}" y="{legend_y + line_spacing}">An arrow is a transfer of land. The years aren't to scale.{warning}</text>
 
     """
 }
@@ -88,10 +117,21 @@ fn direct_meaning(query: Query) -> Text {
 
 // The legend's rows for a trace, each with a sample of its mark.
 fn key(query: Query) -> Html {
-  x = margin + key_indent
+  direct = key_line(:direct, round_end, key_y, direct_meaning(query))
+  indirect = key_line(
+    :through_transfers,
+    0,
+    key_y + line_spacing,
+    "These lines and arrows may carry its land too, but are reached only through transfers.",
+  )
+  "{direct}{indirect}"
+}
+
+// The sample is shortened by `inset` at each end.
+fn key_line(mark: Mark, inset: Int, y: Int, meaning: Str) -> Html {
+  sample = "M{margin + inset} {y - text_drop}h{sample_length - 2 * inset}"
   """
-    <path class="{line_class(:direct)}" d="M{margin + 3} 106h31"/><text class="legend" x="{x}" y="110">{direct_meaning(query)}</text>
-    <path class="{line_class(:through_transfers)}" d="M{margin} 124h37"/><text class="legend" x="{x}" y="128">These lines and arrows may carry its land too, but are reached only through transfers.</text>
+    <path class="{line_class(mark)}" d="{sample}"/><text class="legend" x="{margin + key_indent}" y="{y}">{meaning}</text>
 
     """
 }
@@ -104,8 +144,9 @@ table line_class(mark: Mark) -> Str {
 
 fn axis(rows: Timeline, top: Int, width: Int) -> Html {
   var parts = List<Html>()
+  rule_y = top - rule_rise
   parts.push(
-    "<line class='rule' x1='{margin}' x2='{width - margin}' y1='{top - 12}' y2='{top - 12}'/>\n"
+    "<line class='rule' x1='{margin}' x2='{width - margin}' y1='{rule_y}' y2='{rule_y}'/>\n"
   )
   var tiers = Map<(Date, Phase), List<Int>>()
   for slot, y in rows.levels { tiers.get_or_insert((slot.date, slot.phase), []).push(y) }
@@ -118,12 +159,17 @@ fn axis(rows: Timeline, top: Int, width: Int) -> Html {
 
 // The date is written once, and a brace ties any lower tiers to it.
 fn row(date: Date, phase: Phase, levels: [Int], width: Int) -> Html {
-  (left, top, bottom) = (margin + 78, levels[0], levels[levels.size - 1])
+  (left, top, bottom) = (margin + date_width + brace_width, levels[0], levels[levels.size - 1])
   kind = if phase is :earlier_date | :later_date { "compared" } else { "day" }
   lines = levels.map(y => guide(left, width - margin, y))
-  brace: Html = if top < bottom { "<path d='M{left} {top}h-8V{bottom}h8'/>" } else { "" }
+  brace: Html = if top < bottom {
+    "<path d='M{left} {top}h{-brace_width}V{bottom}h{brace_width}'/>"
+  } else {
+    ""
+  }
+
   """
-    <g class="{kind}"><text x="{margin}" y="{top + 4}">{date}</text>{lines}{brace}</g>
+    <g class="{kind}"><text x="{margin}" y="{top + text_drop}">{date}</text>{lines}{brace}</g>
 
     """
 }
@@ -138,7 +184,7 @@ fn lineage(shapes: Shapes, left: Int, bottom: Int, color: Int) -> Html {
     kind = line_class(stretch.mark)
     parts.push("<path class='{kind}' d='M{stretch.x} {stretch.top}V{stretch.bottom}'/>\n")
     if stretch.bottom == bottom {
-      parts.push("<path class='line onward' d='M{stretch.x} {bottom}v14'/>\n")
+      parts.push("<path class='line onward' d='M{stretch.x} {bottom}v{onward_length}'/>\n")
     }
   }
 
@@ -160,8 +206,10 @@ fn bracket(frame: Frame) -> Html {
   (left, top) = (frame.top_left.x, frame.top_left.y)
   (width, height) = (frame.bottom_right.x - left, frame.bottom_right.y - top)
   kind = if frame.has_newcomer { "bracket growing" } else { "bracket" }
+  upper = "M{left} {top + hook_length}v{-hook_length}h{width}v{hook_length}"
+  lower = "M{left} {top + height - hook_length}v{hook_length}h{width}v{-hook_length}"
   """
-    <g class="{kind}"><rect x="{left}" y="{top}" width="{width}" height="{height}"/><path d="M{left} {top + 14}v-14h{width}v14M{left} {top + height - 14}v14h{width}v-14"/><text x="{left + 4}" y="{top + 14}">{frame.bracket + 1}</text></g>
+    <g class="{kind}"><rect x="{left}" y="{top}" width="{width}" height="{height}"/><path d="{upper}{lower}"/><text x="{left + 4}" y="{top + hook_length}">{frame.bracket + 1}</text></g>
 
     """
 }
@@ -190,11 +238,11 @@ fn overpass(shape: Curve) -> Html {
 fn arrow(shape: Arrow, is_back_to_back: Bool) -> Html {
   (from, to) = (shape.from, shape.to)
   way = (to.x - from.x).sign()
-  tail = if is_back_to_back { from.x + 4 * way } else { from.x }
-  neck = to.x - 11 * way
+  tail = if is_back_to_back { from.x + tail_radius * way } else { from.x }
+  neck = to.x - head_length * way
   kind = if shape.is_followed { "transfer followed" } else { "transfer" }
   """
-    <g class="{kind}"><title>{shape.remark}</title><rect x="{min(from.x, neck)}" y="{from.y - 4}" width="{(neck - from.x).abs()}" height="8"/><line x1="{from.x}" x2="{neck}" y1="{from.y}" y2="{to.y}"/><circle cx="{tail}" cy="{from.y}" r="4"/><path d="M{to.x - 2 * way} {to.y}l{-11 * way} -5v10z"/></g>
+    <g class="{kind}"><title>{shape.remark}</title><rect x="{min(from.x, neck)}" y="{from.y - tail_radius}" width="{(neck - from.x).abs()}" height="{2 * tail_radius}"/><line x1="{from.x}" x2="{neck}" y1="{from.y}" y2="{to.y}"/><circle cx="{tail}" cy="{from.y}" r="{tail_radius}"/><path d="M{to.x - tip_gap * way} {to.y}l{-head_length * way} {-head_width / 2}v{head_width}z"/></g>
 
     """
 }
@@ -204,7 +252,7 @@ fn label(shape: Label) -> Html {
   width = label_width(shape.name)
   kind = if shape.is_compared { "name held" } else { "name" }
   """
-    <g class="{kind}"><title>{shape.remark}</title><rect x="{x - width / 2}" y="{y - label_height / 2}" width="{width}" height="{label_height}" rx="9"/><text x="{x}" y="{y + 4}">{shape.name}</text></g>
+    <g class="{kind}"><title>{shape.remark}</title><rect x="{x - width / 2}" y="{y - label_height / 2}" width="{width}" height="{label_height}" rx="{label_height / 2}"/><text x="{x}" y="{y + text_drop}">{shape.name}</text></g>
 
     """
 }

@@ -5,18 +5,28 @@
 import time { Date }
 import ./history { Event }
 import ./lineages { Line }
+import ./measures { bend_start, frame_above, frame_below, label_height }
 import ./storyline { Plot, StageKind, Storyline, place_of, splice }
 
+// The room from a tier's level to the edge of its names, and the room to spare outside a bracket.
+const half_label = label_height / 2
+const frame_clearance = 8
+
 // The parts of one day, in order, with the room that a tier needs above and below its own level.
-pub table Phase | above: Int | below: Int {
-  founding      | 12         | 12
-  change        | 42         | 10
-  earlier_date  | 38         | 12
-  later_date    | 22         | 26
-  afterward     | 42         | 0
+// The bare numbers are only room to spare, so nothing else depends on them.
+pub table Phase | above: Int                    | below: Int {
+  founding      | half_label + 3                | half_label + 3
+  change        | bend_start                    | half_label + 1
+  earlier_date  | frame_above + frame_clearance | half_label + 3
+  later_date    | half_label + 13               | frame_below + frame_clearance
+  afterward     | bend_start                    | 0
 }
 
+// A quiet stretch adds a pixel for each year, up to this many.
 const most_quiet_room = 30
+
+// The lines run on for this far below the last row.
+const bottom_room = 8
 
 // A date and a phase make a row. Its first tier is level with its date, and any others lie below.
 pub data Slot { date: Date, phase: Phase, tier: Int = 0 }
@@ -110,5 +120,5 @@ pub fn Timeline.new(slots: [Slot], top: Int) -> Timeline {
     y += slot.phase.below
   }
 
-  Timeline { levels, bottom: y + 8 }
+  Timeline { levels, bottom: y + bottom_room }
 }
