@@ -33,9 +33,7 @@ Comments in the tests cite these by number.
 
 ### The register
 - Lines end with LF or CR LF. Any other line break inside a line is refused, even in a comment.
-- A name can't contain `+`, `->` or `#`. In a note or the title, `#` is ordinary text.
-- Names match whatever their case and spacing, and however an accent was typed. Accents count.
-- Two municipalities can't have the same name at once. A name that's free again can be reused.
+- In a note or the title, `#` is ordinary text.
 - A tab or a no-break space will do for the space after a note's colon, but an invisible character won't.
 - A name only passes for two entries if its date is a real one, and its verb is in small letters, with no
   letter, digit, accent or joiner just after it. So `Au (1850-01-01 merge)` is refused, and
@@ -44,8 +42,6 @@ Comments in the tests cite these by number.
 
 ### Brackets and lists
 - A date before the register's first is refused.
-- A municipality can be founded after the register begins. Its land counts as part of its bracket from
-  the first date on, and the bracket has a warning, because its two lists don't cover the same land.
 - Land that goes back where it came from still ties its bracket, since the border may have changed.
 - `compare` refuses an `--only` name whose lineages all begin after the later date, even beside other
   names, and says when the first begins. `draw` draws them without a bracket.
