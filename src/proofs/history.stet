@@ -95,7 +95,7 @@ proof fn index_stays_true(before: History, named: History, event: Event, after: 
   prove after.events[..after.events.size - 1] == before.events
   prove every key: Text { after.holder(key) == bearer(after.events, key) } by {
     unfold bearer(after.events, key)
-    cases entry.kind is :transfer, is_among(key, entry.to)
+    cases entry.kind is :transfer, is_among(key, entry.to), is_among(key, entry.from)
   }
 }
 
