@@ -267,7 +267,11 @@ fn History.apply(edit self, entry: Entry) {
   @record(Event { entry, from, to })
   proof {
     index_stays_true(old self, named, event, self)
+
+    // The new event has the right parties, and the earlier ones keep theirs.
     parties_stay_named(old self, event, self)
+
+    // Neither giving the names nor ending the parties changed anything before today.
     past_is_kept_twice(old @municipalities, named.municipalities, @municipalities, @latest)
     dates_stay_true(old self, event, self)
   }
@@ -326,6 +330,8 @@ fn History.successors(edit self, entry: Entry, parties: [Id]) -> List<Id> {
     invariant are_living(@municipalities, parties) and are_living(@municipalities, ids)
     invariant @has_successors(old self, entry.to[..at], parties, ids)
     invariant keeps_past(old @municipalities, @municipalities, @latest)
+
+    // Each name so far was free or a party's, or the entry would have been refused.
     invariant (old self).may_take_all(entry.to[..at], parties)
 
     ids.push(@party_called(entry.line, name, parties) else @found(name, entry))
